@@ -1,0 +1,68 @@
+// The core as the drillers left it in its trays, before anyone has logged it.
+//
+// A position counts centimeters along the rows, as though every row of every tray were laid end to
+// end. So position 730 is 30 cm into the third row of the second tray.
+import ./lengths { Depth, Span }
+import ./rocks { Rock }
+
+pub const row_length = 100
+pub const rows_per_tray = 5
+pub const tray_length = row_length * rows_per_tray
+pub const block_length = 7
+
+// Why the core came apart. A stained break is a natural one that water has left rust on.
+pub table Cause | label: Str {
+  natural       | "Natural fracture"
+  stained       | "Stained fracture"
+  drilling      | "Drill break"
+  run_end       | "Snapped off by the drill between runs"
+  row_end       | "Broken to fit the row"
+}
+
+// Every piece of core begins with a break, which has the position of its first centimeter.
+pub data Break { at: Size, cause: Cause }
+
+// A wooden block that ends a drilling run, with the depth that the drill had reached.
+pub data Block { at: Size, depth: Depth }
+
+pub fn Block.span(self) -> Span { Span { from: @at, to: @at + block_length } }
+
+// `rocks` has what lies at each position, which is none for a block or an empty place. `gaps` has
+// the breaks before which the drillers left a space, because core is missing there.
+pub data Core { rocks: List<Rock?>, breaks: List<Break>, blocks: List<Block>, gaps: List<Size> }
+
+pub fn starts_row(at: Int) -> Bool { at % row_length == 0 }
+
+pub fn tray_of(at: Int) -> Int { at / tray_length }
+
+pub fn tray_span(tray: Int) -> Span {
+  Span { from: tray * tray_length, to: (tray + 1) * tray_length }
+}
+
+pub fn Core.tray_count(self) -> Int { @rocks.size.ceil_div(tray_length) }
+
+pub fn Core.has_rock(self, at: Int) -> Bool { 0 <= at < @rocks.size and @rocks[at] is not none }
+
+// The length of rock between two positions, without the blocks and the empty places.
+pub fn Core.recovered(self, from: Size, to: Size) -> Size {
+  claim result == range_list(from, to).count(at => @has_rock(at))
+
+  var length = 0
+  for at in from..to {
+    if @has_rock(at) { length += 1 }
+  }
+
+  length
+}
+
+pub fn Core.break_at(self, at: Int) -> Break? { @breaks.first_where(it => it.at == at) }
+
+// The unbroken piece that lies at a position.
+pub fn Core.piece_at(self, at: Int) -> Span? {
+  if not @has_rock(at) { return none }
+  from = (try @breaks.last_where(it => it.at <= at)).at
+  next = @breaks.first_where(it => it.at > at)?.at else @rocks.size
+  var to = at
+  while to < next and @has_rock(to) { to += 1 }
+  Span { from, to }
+}

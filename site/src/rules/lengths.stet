@@ -1,0 +1,30 @@
+// Every length and depth is a whole number of centimeters, so nothing is ever rounded, and the
+// figures on the screen add up as exactly as those behind them.
+
+// No village well goes deeper than 300 m, so a larger number is a slip of the finger.
+pub const max_depth = 30_000
+
+pub type Depth = Int where 0 <= it <= max_depth
+
+// The centimeters from `from` up to `to`, which isn't included.
+pub data Span { from: Int, to: Int }
+
+pub fn Span.length(self) -> Int { @to - @from }
+
+pub fn Span.has(self, at: Int) -> Bool { @from <= at < @to }
+
+type Meters = Decimal(2)
+
+pub fn meters(centimeters: Int) -> Text { "{Meters.units(centimeters)}" }
+
+// Reads a number of meters as someone would type it, and gives it in centimeters.
+pub fn read_meters(typed: Str) -> Depth? {
+  text = typed.trim()
+  number = (text.strip_suffix("m") else text).trim().replace(",", ".")
+  Depth.of((try Meters.read(number)).units)
+}
+
+expect meters(1205) == "12.05" and meters(30) == "0.30"
+expect read_meters("12.5") == 1250 and read_meters(" 12,05 m") == 1205 and read_meters("7") == 700
+expect read_meters(".25") == 25 and read_meters("300") == max_depth
+expect read_meters(each("", "m", "deep", "-1", "1.234", "300.01", "1.2.3")) is none

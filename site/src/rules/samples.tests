@@ -1,0 +1,32 @@
+// A core that's small enough to work out by hand.
+//
+//   row 1: [10.00] 7 ━ 40 ━ 46 ━ 52 ━ 60 ━ 100
+//   row 2: 100 ━ 105 ━ 130, a gap, 135 ━ 162 [11.80] 169 ━ 175 ━ 198
+//   row 3: 200 ━ 240 ━ 271 [12.90]
+//
+// The first run is 180 cm long and has 150 cm of rock. The second is 110 cm long and has 100.
+import ./core { Block, Break, Cause, Core }
+import ./rocks { Rock }
+
+pub fn small_core() -> Core {
+  var rocks: List<Rock?> = List.filled(278, none)
+  for (from, to) in [(7, 130), (135, 162)] { rocks[from..to].fill(Rock.granite) }
+  for (from, to) in [(169, 198), (200, 271)] { rocks[from..to].fill(Rock.gneiss) }
+
+  causes: List<(Size, Cause)> = [
+    (7, :run_end), (40, :natural), (46, :stained), (52, :drilling), (60, :stained),
+    (100, :row_end), (105, :drilling), (135, :natural), (169, :run_end), (175, :natural),
+    (200, :row_end), (240, :drilling),
+  ]
+
+  Core {
+    rocks,
+    breaks: causes.map(((at, cause)) => Break { at, cause }),
+    blocks: [
+      Block { at: 0, depth: 1000 },
+      Block { at: 162, depth: 1180 },
+      Block { at: 271, depth: 1290 },
+    ],
+    gaps: [135],
+  }
+}
