@@ -57,6 +57,13 @@ pub fn Core.recovered(self, from: Size, to: Size) -> Size {
 
 pub fn Core.break_at(self, at: Int) -> Break? { @breaks.first_where(it => it.at == at) }
 
+// Whether there's a break here whose cause someone has to judge. There's nothing to judge where the
+// core was broken to fit a row, or was snapped off between two runs.
+pub fn Core.needs_judging(self, at: Int) -> Bool {
+  found = @break_at(at) else return false
+  not starts_row(at) and found.cause != :run_end
+}
+
 // The unbroken piece that lies at a position.
 pub fn Core.piece_at(self, at: Int) -> Span? {
   if not @has_rock(at) { return none }

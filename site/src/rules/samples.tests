@@ -6,6 +6,7 @@
 //
 // The first run is 180 cm long and has 150 cm of rock. The second is 110 cm long and has 100.
 import ./core { Block, Break, Cause, Core }
+import ./hole { Hole }
 import ./rocks { Rock }
 
 pub fn small_core() -> Core {
@@ -29,4 +30,11 @@ pub fn small_core() -> Core {
     ],
     gaps: [135],
   }
+}
+
+// The small core with its three blocks marked, and nothing else.
+pub fn small_hole() -> Hole {
+  var hole = Hole(small_core())
+  for block in small_core().blocks { hole.mark_block(block) }
+  hole
 }

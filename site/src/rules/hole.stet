@@ -1,0 +1,90 @@
+// A hole's core, and the marks that the technician has made on it. Only the functions here can
+// change the marks.
+import ./core { Block, Cause, Core }
+import ./lengths { Depth, Span }
+import ./rocks { Rock }
+
+// How much core is missing at a place. The places in a run that take a `share` divide between them
+// whatever the run lost that hasn't been measured.
+pub type Loss = share | measured(Depth)
+
+// Why a block can't have a depth. `core` is the length of rock between it and the `other` block.
+pub data Clash { other: Block, core: Size }
+
+// Each mark is kept under its position in the trays, and never under a depth, so correcting a block
+// moves everything that depends on it. A loss lies just above the break whose position it has.
+pub type Hole {
+  pub readonly core: Core,
+  pub readonly blocks: Map<Size, Depth>,
+  pub readonly rocks: List<Rock?>,
+  pub readonly breaks: Map<Size, Cause>,
+  pub readonly losses: Map<Size, Loss>,
+} where rocks.size == core.rocks.size
+  claim every upper, top in @blocks {
+    every lower, bottom in @blocks {
+      if upper < lower {
+        top < bottom and @core.recovered(upper, lower) <= bottom - top
+      }
+    }
+  }
+  claim every at, _ in @breaks { @core.needs_judging(at) }
+
+pub fn Hole.new(take core: Core) -> Hole {
+  rocks: List<Rock?> = List.filled(core.rocks.size, none)
+  Hole { core, blocks: Map(), rocks, breaks: Map(), losses: Map() }
+}
+
+// Whether the hole gets deep enough between two blocks to hold the rock that lies between them.
+fn leaves_room(core: Core, a: Block, b: Block) -> Bool {
+  if a.at == b.at { return true }
+  (upper, lower) = if a.at < b.at { (a, b) } else { (b, a) }
+  lower.depth - upper.depth >= max(1, core.recovered(upper.at, lower.at))
+}
+
+// Marks a block, or corrects the depth of one that's marked.
+pub fn Hole.mark_block(edit self, block: Block) {
+  claim succeeds
+    == every at, depth in old @blocks { leaves_room(@core, Block { at, depth }, block) }
+  claim if fails { identical(self, old self) } else { @blocks.get(block.at) == block.depth }
+  claim every at: Size { at == block.at or @blocks.get(at) == (old @blocks).get(at) }
+
+  in_the_way = @blocks.filter((at, depth) => not leaves_room(@core, Block { at, depth }, block))
+  if in_the_way.keys().min_by(at => (at - block.at).abs()) is some(nearest) {
+    fail Clash {
+      other: Block { at: nearest, depth: @blocks[nearest] },
+      core: @core.recovered(min(nearest, block.at), max(nearest, block.at)),
+    }
+  }
+
+  @blocks[block.at] = block.depth
+}
+
+// Names the rock in a span, in place of any name that it had. None takes the name away.
+pub fn Hole.name_rock(edit self, span: Span, rock: Rock?) {
+  claim identical(self, Hole { ..old self, rocks: @rocks })
+  claim every at in 0..@rocks.size {
+    @rocks[at] == if span.has(at) and @core.has_rock(at) { rock } else { (old @rocks)[at] }
+  }
+
+  @rocks = List.filled_by(@rocks.size, at => {
+    if span.has(at) and @core.has_rock(at) { rock } else { @rocks[at] }
+  })
+}
+
+// Says what caused a break. It does nothing where there's no break to judge.
+pub fn Hole.mark_break(edit self, at: Size, cause: Cause) {
+  claim if @core.needs_judging(at) { @breaks.get(at) == cause } else { identical(self, old self) }
+
+  if @core.needs_judging(at) { @breaks[at] = cause }
+}
+
+pub fn Hole.mark_loss(edit self, at: Size, loss: Loss) { @losses[at] = loss }
+
+pub fn Hole.unmark_block(edit self, at: Size) { @blocks.retain((other, _) => other != at) }
+
+pub fn Hole.unmark_break(edit self, at: Size) { @breaks.retain((other, _) => other != at) }
+
+pub fn Hole.unmark_loss(edit self, at: Size) { @losses.retain((other, _) => other != at) }
+
+// Whether the break at a position counts as a fracture.
+pub fn Hole.is_fractured(self, at: Size) -> Bool { @breaks.get(at) is some(:natural | :stained) }
