@@ -1,0 +1,116 @@
+// Drilling runs, which turn positions in the trays into depths.
+import ./core { Block, Core }
+import ./hole { Hole }
+import ./lengths { Span }
+
+// What was found in one centimeter of the hole. It's the core at a position in the trays, or a loss
+// that was marked at one, or a loss that nobody has placed.
+pub type Slice = core(Size) | missing(Size) | unplaced
+
+pub fn Slice.is_core(self) -> Bool { self is :core(_) }
+
+pub fn Slice.core_position(self) -> Size? {
+  if self is :core(at) { at } else { none }
+}
+
+// What was drilled between two blocks, with a slice for each centimeter from the top down.
+pub type Run {
+  pub readonly upper: Block,
+  pub readonly lower: Block,
+  pub readonly slices: List<Slice>,
+}
+  claim @slices.size == @lower.depth - @upper.depth > 0
+
+pub fn Run.depths(self) -> Span { Span { from: @upper.depth, to: @lower.depth } }
+
+pub fn Run.positions(self) -> Span { Span { from: @upper.at, to: @lower.at } }
+
+pub fn Run.recovered(self) -> Size { @slices.count(slice => slice.is_core()) }
+
+pub fn Run.lost(self) -> Size {
+  claim @recovered() + result == @lower.depth - @upper.depth
+
+  @slices.count(slice => not slice.is_core())
+}
+
+// How much core each loss that's marked in a run asks for, given that the run has lost `lost`.
+fn asked_lengths(hole: Hole, positions: Span, lost: Size) -> Map<Size, Size> {
+  places = hole.losses.keys().filter(at => positions.has(at)).sorted()
+  var lengths = Map<Size, Size>(), spare = lost
+  for at in places {
+    if hole.losses[at] is :measured(length) {
+      lengths[at] = length
+      spare -= min(spare, length)
+    }
+  }
+
+  sharing = places.filter(at => hole.losses[at] == :share)
+  for done, at in sharing {
+    share = spare.ceil_div(sharing.size - done)
+    lengths[at] = share
+    spare -= share
+  }
+
+  lengths
+}
+
+spec fn core_in(slices: [Slice]) -> [Size] { slices.filter_map(slice => slice.core_position()) }
+
+spec fn rock_between(core: Core, from: Size, to: Size) -> [Int] {
+  range_list(from, to).filter(at => core.has_rock(at))
+}
+
+// Hangs the core from the upper block, and opens it up at each loss. A loss gets no more than the
+// run has left to give, and whatever no loss asks for is taken to be at the bottom.
+fn lay_out(core: Core, from: Size, to: Size, lost: Size, asked: Map<Size, Size>) -> List<Slice> {
+  claim result.size == core.recovered(from, to) + lost
+  claim result.count(slice => slice.is_core()) == core.recovered(from, to)
+
+  // Each centimeter of rock gets just one depth, in the order that it lies in the trays.
+  claim core_in(result) == rock_between(core, from, to)
+
+  var slices = List<Slice>(), unplaced = lost
+  for at in from..to {
+    invariant core_in(slices) == rock_between(core, from, at)
+
+    if not core.has_rock(at) { continue }
+    missing = min(unplaced, asked.get(at) else 0)
+    slices.grow_by(missing, :missing(at))
+    unplaced -= missing
+    slices.push(:core(at))
+  }
+
+  slices.grow_by(unplaced, :unplaced)
+  slices
+}
+
+fn run_between(hole: Hole, from: Size, to: Size) -> Run {
+  require from < to and hole.blocks.has(from) and hole.blocks.has(to)
+  claim result.upper.at == from and result.lower.at == to and is_true_to(hole, result)
+
+  upper = Block { at: from, depth: hole.blocks[from] }
+  lower = Block { at: to, depth: hole.blocks[to] }
+  lost = lower.depth - upper.depth - hole.core.recovered(from, to)
+  asked = asked_lengths(hole, Span { from, to }, lost)
+  Run { upper, lower, slices: lay_out(hole.core, from, to, lost, asked) }
+}
+
+// A run has the depths that were marked on its blocks, and all of the rock that lies between them.
+pub spec fn is_true_to(hole: Hole, run: Run) -> Bool {
+  (from, to) = (run.upper.at, run.lower.at)
+  hole.blocks.get(from) == run.upper.depth
+    and hole.blocks.get(to) == run.lower.depth
+    and run.recovered() == hole.core.recovered(from, to)
+    and core_in(run.slices) == rock_between(hole.core, from, to)
+}
+
+// There's a run from each marked block to the next.
+pub fn runs_of(hole: Hole) -> List<Run> {
+  spec marked = hole.blocks.keys().sorted()
+  claim result.size == max(0, marked.size - 1)
+  claim every i, run in result { run.upper.at == marked[i] and run.lower.at == marked[i + 1] }
+  claim every run in result { is_true_to(hole, run) }
+
+  places = hole.blocks.keys().sorted()
+  List.filled_by(max(0, places.size - 1), i => run_between(hole, places[i], places[i + 1]))
+}
