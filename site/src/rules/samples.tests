@@ -7,6 +7,7 @@
 // The first run is 180 cm long and has 150 cm of rock. The second is 110 cm long and has 100.
 import ./core { Block, Break, Cause, Core }
 import ./hole { Hole }
+import ./lengths { Span }
 import ./rocks { Rock }
 
 pub fn small_core() -> Core {
@@ -36,5 +37,15 @@ pub fn small_core() -> Core {
 pub fn small_hole() -> Hole {
   var hole = Hole(small_core())
   for block in small_core().blocks { hole.mark_block(block) }
+  hole
+}
+
+// The small core with everything marked as it really is.
+pub fn logged_hole() -> Hole {
+  var hole = small_hole()
+  hole.name_rock(Span { from: 0, to: 162 }, Rock.granite)
+  hole.name_rock(Span { from: 162, to: 278 }, Rock.gneiss)
+  for found in small_core().breaks { hole.mark_break(found.at, found.cause) }
+  hole.mark_loss(135, :share)
   hole
 }
