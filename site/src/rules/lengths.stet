@@ -13,6 +13,10 @@ pub fn Span.length(self) -> Int { @to - @from }
 
 pub fn Span.has(self, at: Int) -> Bool { @from <= at < @to }
 
+pub fn Span.overlap(self, other: Span) -> Int {
+  max(0, min(@to, other.to) - max(@from, other.from))
+}
+
 type Meters = Decimal(2)
 
 pub fn meters(centimeters: Int) -> Text { "{Meters.units(centimeters)}" }

@@ -1,0 +1,45 @@
+// All that the page reports about a hole.
+import ./column { Column }
+import ./fractures { Fracture, fractures_of }
+import ./hole { Hole }
+import ./layers { Layer, layers_of }
+import ./quality { Figures, figures_of, sticks_of }
+import ./zones { Zone, zones_of }
+
+pub data DepthLog {
+  column: Column,
+  layers: List<Layer>,
+  fractures: List<Fracture>,
+  runs: List<Figures>,
+  zones: List<Zone>,
+}
+
+pub fn log_of(hole: Hole) -> DepthLog {
+  spec marked = hole.blocks.keys().sorted()
+  claim result.runs.size == max(0, marked.size - 1)
+
+  // What's reported as recovered is the rock between a run's blocks. With what's reported as lost,
+  // it comes to exactly the difference between their depths.
+  claim every i, run in result.runs {
+    run.recovered == hole.core.recovered(marked[i], marked[i + 1])
+      and run.recovered + run.lost == hole.blocks[marked[i + 1]] - hole.blocks[marked[i]]
+  }
+
+  // However badly the drill and the crew broke the core, they can't make it look as if it has
+  // water.
+  claim if every _, cause in hole.breaks { cause is :drilling | :run_end | :row_end } {
+    result.zones.is_empty() and every run in result.runs { run.fractures == 0 }
+  }
+
+  column = Column(hole)
+  fractures = fractures_of(hole, column)
+  prove fractures.is_empty() or hole.is_fractured(fractures[0].at)
+  sticks = sticks_of(column, fractures)
+  DepthLog {
+    layers: layers_of(hole, column),
+    runs: column.runs.map(run => figures_of(run, sticks, fractures)),
+    zones: zones_of(hole.core, fractures),
+    fractures,
+    column,
+  }
+}
