@@ -73,3 +73,18 @@ pub fn Core.piece_at(self, at: Int) -> Span? {
   while to < next and @has_rock(to) { to += 1 }
   Span { from, to }
 }
+
+// Divides a span into its unbroken stretches of one rock, and leaves out the places that have none.
+pub fn stretches(rocks: [Rock?], span: Span) -> List<(Span, Rock)> {
+  var found = List<(Span, Rock)>()
+  for at in span.from..min(span.to, rocks.size) {
+    rock = rocks[at] else continue
+    if at > span.from and rocks[at - 1] == rock {
+      found[found.size - 1].0.to += 1
+    } else {
+      found.push((Span { from: at, to: at + 1 }, rock))
+    }
+  }
+
+  found
+}

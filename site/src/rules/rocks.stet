@@ -14,3 +14,10 @@ pub table Rock | label: Str {
   tuff         | "Tuff"
   rhyolite     | "Rhyolite"
 }
+
+// The kinds of ground that village wells are drilled in.
+pub table Ground | label: Str             | rocks: [Rock; 4] {
+  basement       | "Crystalline basement" | [:granite, :gneiss, :dolerite, :quartzite]
+  basin          | "Sedimentary basin"    | [:sandstone, :shale, :limestone, :conglomerate]
+  volcanic       | "Volcanic highland"    | [:basalt, :scoria, :tuff, :rhyolite]
+}

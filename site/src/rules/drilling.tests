@@ -1,0 +1,31 @@
+import ./answers { mark_truly }
+import ./depth_log { log_of }
+import ./hole { Hole }
+
+test "a seed repeats its core, and another gives another" {
+  expect drill(:basin, 2, 5) == drill(:basin, 2, 5) and drill(:basin, 2, 5) != drill(:basin, 2, 6)
+}
+
+test "a core fills its trays, and all of its rock is in pieces that stay in their rows" (
+  ground: Ground,
+  trays: TrayCount,
+  seed: Int,
+) {
+  core = drill(ground, trays, seed)
+  pieces = core.breaks.map(found => core.piece_at(found.at) else panic("a break has no rock"))
+  expect core.tray_count() == trays
+  expect pieces.sum(piece => piece.length()) == core.recovered(0, core.rocks.size)
+  expect pieces.all(piece => piece.from / row_length == (piece.to - 1) / row_length)
+  expect pieces.all(piece => piece.length() >= shortest_piece)
+}
+
+test "a core can be logged just as it is" (ground: Ground, trays: TrayCount, seed: Int) {
+  core = drill(ground, trays, seed)
+  var hole = Hole(core)
+  mark_truly(edit hole, Span { from: 0, to: core.rocks.size })
+  log = log_of(hole)
+  expect log.runs.sum(run => run.recovered) == core.recovered(0, core.rocks.size)
+  expect log.fractures.size == core.breaks.count(found => found.cause is :natural | :stained)
+  expect log.layers.all(layer => layer.fill != :unnamed)
+  expect core.gaps.all(at => log.column.missing_at(at) >= 12)
+}
