@@ -10,6 +10,9 @@ pub const rows_per_tray = 5
 pub const tray_length = row_length * rows_per_tray
 pub const block_length = 7
 
+// The crew leaves this much space wherever they felt core wash away, however much it was.
+pub const gap_length = 6
+
 // Why the core came apart. A stained break is a natural one that water has left rust on.
 pub table Cause | label: Str {
   natural       | "Natural fracture"
@@ -30,6 +33,8 @@ pub fn Block.span(self) -> Span { Span { from: @at, to: @at + block_length } }
 // `rocks` has what lies at each position, which is none for a block or an empty place. `gaps` has
 // the breaks before which the drillers left a space, because core is missing there.
 pub data Core { rocks: List<Rock?>, breaks: List<Break>, blocks: List<Block>, gaps: List<Size> }
+
+pub fn gap_before(at: Int) -> Span { Span { from: at - gap_length, to: at } }
 
 pub fn starts_row(at: Int) -> Bool { at % row_length == 0 }
 

@@ -1,13 +1,12 @@
 // Makes up a hole's core, and lays it in trays as a drilling crew would.
 import random { Rng }
-import ./core { Block, Break, Cause, Core, block_length, row_length, starts_row, tray_length }
+import ./core {
+  Block, Break, Cause, Core, block_length, gap_length, row_length, starts_row, tray_length,
+}
 import ./lengths { Span }
 import ./rocks { Ground, Rock }
 
 pub type TrayCount = Int where 1 <= it <= 6, "Choose from 1 to 6 trays."
-
-// The crew leaves this much space wherever they felt core wash away, however much it was.
-pub const gap_length = 6
 
 const shortest_piece = 4
 const run_lengths = [150, 200, 250, 300]

@@ -1,0 +1,38 @@
+import ./samples { logged_hole, small_core }
+
+fn drag(tool: Tool, start: Size, end: Size) -> Target {
+  target_of(logged_hole(), tool, Sweep { start, end })
+}
+
+fn click(tool: Tool, at: Size) -> Target { drag(tool, at, at) }
+
+test "a click names a whole piece, and a drag names what it covers, in either direction" {
+  expect drag(:rock(:shale), 20, 21).rock == Span { from: 7, to: 40 }
+  expect drag(:rock(:shale), 120, 20).rock == Span { from: 20, to: 121 }
+  expect drag(:rock(:shale), 162, 168) == Target {}
+}
+
+test "a drag takes in the last 2 cm of a piece, but no more" {
+  expect drag(:rock(:shale), 9, 37).rock == Span { from: 7, to: 40 }
+  expect drag(:rock(:shale), 10, 36).rock == Span { from: 10, to: 37 }
+}
+
+test "a click finds the nearest break, if there's one in reach" {
+  expect [35, 36, 42, 43, 130].map(at => click(:cause(:natural), at).breaks.first() else 0)
+    == [0, 40, 40, 46, 135]
+}
+
+test "a drag over many breaks passes over the ends of rows and runs" {
+  expect drag(:cause(:natural), 90, 210).breaks == [105, 135, 175]
+}
+
+test "the eraser takes one mark at a click, and all of them at a drag" {
+  expect click(:eraser, 165) == Target { blocks: [162] }
+  expect click(:eraser, 135) == Target { losses: [135] }
+  expect click(:eraser, 41) == Target { breaks: [40] }
+  expect click(:eraser, 20) == Target { rock: Span { from: 7, to: 40 } }
+
+  var hole = logged_hole()
+  apply(edit hole, :eraser, drag(:eraser, 0, 499))
+  expect hole == Hole(small_core())
+}
