@@ -1,32 +1,34 @@
 import widgets/tabs
-import ./rules/core { tray_span }
-import ./rules/drilling { drill }
-import ./rules/rocks { Ground }
-import ./tray/layout
-import ./tray/scenery { Contents, EmptyTray }
+import widgets/toasts
+import ./bench
+import ./logbook
+import ./toolbar { Toolbar }
 import ./tray/textures { Textures }
-
-var sample = drill(:basement, 3, 22)
-var tray = 0
+import ./tray/tray { Tray }
 
 view Page() {
-  <main>
-    <h1>"Rock Core Logger"</h1>
-    <Textures rocks={Ground.basement.rocks}/>
+  <div class="app" on.keydown.escape={bench.cancel_drag()}>
+    <header><h1>"Rock Core Logger"</h1></header>
+    <main><Bench/></main>
+    <Textures rocks={logbook.ground.rocks}/>
+    <toasts.ToastList/>
+  </div>
+}
+
+view Bench() {
+  live trays: List<Int> = List.filled_by(logbook.hole.core.tray_count(), i => i)
+
+  <section class="bench" aria-label="Bench">
+    <Toolbar/>
     <tabs.Tabs
       id="trays"
       aria-label="Trays"
-      items={List.filled_by(@sample.tray_count(), i => i)}
-      selected={@tray}
-      on.select={@tray = value}
+      items={@trays}
+      selected={bench.tray}
+      on.select={bench.open_tray(value)}
     >
       view label(index) { "Tray {index + 1}" }
     </tabs.Tabs>
-    <tabs.Panel id="trays">
-      <svg viewBox="0 0 {layout.width} {layout.height}" role="img" aria-label="Core tray">
-        <EmptyTray/>
-        <Contents core={@sample} rows={tray_span(@tray)}/>
-      </svg>
-    </tabs.Panel>
-  </main>
+    <tabs.Panel id="trays"><Tray/></tabs.Panel>
+  </section>
 }

@@ -1,6 +1,5 @@
-import ./answers { mark_truly }
+import ./answers { logged_up_to }
 import ./depth_log { log_of }
-import ./hole { Hole }
 
 test "a seed repeats its core, and another gives another" {
   expect drill(:basin, 2, 5) == drill(:basin, 2, 5) and drill(:basin, 2, 5) != drill(:basin, 2, 6)
@@ -21,9 +20,7 @@ test "a core fills its trays, and all of its rock is in pieces that stay in thei
 
 test "a core can be logged just as it is" (ground: Ground, trays: TrayCount, seed: Int) {
   core = drill(ground, trays, seed)
-  var hole = Hole(core)
-  mark_truly(edit hole, Span { from: 0, to: core.rocks.size })
-  log = log_of(hole)
+  log = log_of(logged_up_to(core, core.rocks.size))
   expect log.runs.sum(run => run.recovered) == core.recovered(0, core.rocks.size)
   expect log.fractures.size == core.breaks.count(found => found.cause is :natural | :stained)
   expect log.layers.all(layer => layer.fill != :unnamed)

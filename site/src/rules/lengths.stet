@@ -17,6 +17,9 @@ pub fn Span.overlap(self, other: Span) -> Int {
   max(0, min(@to, other.to) - max(@from, other.from))
 }
 
+// A break has no length, so this is what's outlined to show one.
+pub fn around(at: Int) -> Span { Span { from: at - 2, to: at + 2 } }
+
 type Meters = Decimal(2)
 
 pub fn meters(centimeters: Int) -> Text { "{Meters.units(centimeters)}" }

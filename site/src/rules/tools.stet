@@ -1,7 +1,7 @@
 // What each tool does when it's clicked on the trays, or dragged along them.
-import ./core { Break, Cause, Core, gap_before }
+import ./core { Break, Cause, Core, block_length, gap_before }
 import ./hole { Hole }
-import ./lengths { Span }
+import ./lengths { Span, around }
 import ./rocks { Rock }
 
 pub type Tool = block | rock(Rock) | cause(Cause) | loss | eraser
@@ -20,6 +20,14 @@ pub data Target {
   breaks: List<Size> = [],
   losses: List<Size> = [],
   rock: Span? = none,
+}
+
+// The places in the trays to outline.
+pub fn Target.spans(self) -> List<Span> {
+  var spans = @blocks.map(at => Span { from: at, to: at + block_length })
+  for at in @breaks + @losses { spans.push(around(at)) }
+  if @rock is some(span) { spans.push(span) }
+  spans
 }
 
 // How far from a break or the end of a piece the pointer can be, in centimeters.

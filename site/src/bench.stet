@@ -1,0 +1,64 @@
+// What the technician has in front of her: a tray, a tool, and perhaps a drag that's under way.
+import widgets/toasts
+import ./logbook
+import ./rules/tools { Sweep, Target, Tool, apply, break_near, target_of }
+
+pub var tray = 0
+pub var tool: Tool = :cause(:natural)
+
+// The position that's being pointed at, and the one at which the drag began.
+pub var pointer: Size? = none
+var anchor: Size? = none
+
+pub live is_dragging = @anchor is not none
+
+pub live target = if @pointer is some(end) {
+  target_of(logbook.hole, @tool, Sweep { start: @anchor else end, end })
+} else {
+  Target {}
+}
+
+pub fn pick_up(next: Tool) {
+  cancel_drag()
+  @tool = next
+}
+
+pub fn open_tray(next: Int) {
+  look_away()
+  @tray = next
+}
+
+pub fn point_at(at: Size) { @pointer = at }
+
+pub fn look_away() { (@pointer, @anchor) = (none, none) }
+
+pub fn begin_drag() { @anchor = @pointer }
+
+pub fn cancel_drag() { @anchor = none }
+
+pub fn finish_drag() {
+  if not @is_dragging { return }
+  at = @pointer else return
+  if @target == Target {} { toasts.show(why_nothing_at(at)) } else { use_tool() }
+  @anchor = none
+}
+
+fn use_tool() {
+  var hole = logbook.hole
+  apply(edit hole, @tool, @target)
+  logbook.set_hole(hole)
+}
+
+fn why_nothing_at(at: Size) -> Text {
+  match (@tool, break_near(logbook.hole.core, at)?.cause) {
+    (:cause(_), some(:row_end)) =>
+      "The core was broken here to fit the row, so it never counts as a fracture."
+    (:cause(_), some(:run_end)) =>
+      "The drill snapped the core here between runs, so it never counts as a fracture."
+    (:cause(_), _) => "There's no break there. Click where two pieces meet."
+    (:block, _) => "Click one of the wooden blocks."
+    (:loss, _) => "Core can only be missing between two pieces. Click a gap or a break."
+    (:rock(_), _) => "There's no rock there."
+    (:eraser, _) => "There's no mark there."
+  }
+}

@@ -1,0 +1,59 @@
+import test_tabs { css, open_tab }
+import ./hands { hold, mark, pins, spot, sweep }
+
+with test_tabs
+
+test "a click changes one break's cause, and a drag changes all that it crosses" {
+  tab = open_tab("/")
+  expect pins(tab) == [6, 5, 7]
+  mark(tab, "Natural", 48)
+  expect pins(tab) == [7, 5, 6]
+  sweep(tab, "Drill", 370, 330)
+  expect pins(tab) == [6, 1, 11]
+  mark(tab, "Erase", 48)
+  expect pins(tab) == [5, 1, 11]
+}
+
+test "the end of a row can't be marked as a fracture, and the page says why" {
+  tab = open_tab("/")
+  mark(tab, "Natural", 99)
+  expect pins(tab) == [6, 5, 7]
+  expect tab.is_visible(
+    "The core was broken here to fit the row, so it never counts as a fracture."
+  )
+}
+
+test "a rock's name runs on from row to row, in place of those that were there" {
+  tab = open_tab("/")
+  sweep(tab, "Quartzite", 50, 220)
+  expect tab.texts(css(".ribbon text"))[..5]
+    == ["Gneiss", "Quartzite", "Quartzite", "Quartzite", "Dolerite"]
+}
+
+test "each row has the depths at which it begins and ends" {
+  expect open_tab("/").texts(css(".row-depth")).join(" ")
+    == "29.00 29.93 29.93 30.93 30.93 31.86 31.86 33.03 33.03 34.00"
+}
+
+test "a drag marks nothing if Escape is pressed, or the browser takes the touch" {
+  tab = open_tab("/")
+  hold(tab, 10, 190)
+  expect tab.count(css(".aim")) == 4
+  tab.press("escape")
+  tab.pointer_up()
+
+  (x, y) = spot(48)
+  tab.finger_down(css("#tray"), x, y)
+  tab.cancel_touch()
+  expect pins(tab) == [6, 5, 7] and tab.count(css(".aim")) == 0
+}
+
+test "a second finger doesn't take over a drag" {
+  tab = open_tab("/")
+  ((x, y), (palm_x, palm_y)) = (spot(48), spot(190))
+  tab.finger_down(css("#tray"), x, y)
+  tab.finger_down(css("#tray"), palm_x, palm_y, finger: 2)
+  tab.finger_up(finger: 2)
+  tab.finger_up()
+  expect pins(tab) == [7, 5, 6]
+}

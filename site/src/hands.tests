@@ -1,0 +1,33 @@
+// What a person does to the tray, for the page's tests.
+//
+// The example hole has its blocks at these positions, and its last tray isn't logged.
+//   0: 29.00 m, 257: 31.50, 500: 34.00, 757: 36.50, 1064: 39.50, 1271: 41.50, 1468: 43.40
+import test_tabs { BrowserTab, css }
+
+// Where the middle of a centimeter is in the drawing of its tray.
+pub fn spot(at: Int) -> (F64, F64) { (F64(65 + at % 100 * 10), F64(75 + at % 500 / 100 * 104)) }
+
+pub fn point(tab: BrowserTab, at: Int) {
+  (x, y) = spot(at)
+  tab.point_at(css("#tray"), x, y)
+}
+
+// Presses at one position and moves to another, without letting go.
+pub fn hold(tab: BrowserTab, from: Int, to: Int) {
+  point(tab, from)
+  tab.pointer_down()
+  point(tab, to)
+}
+
+pub fn sweep(tab: BrowserTab, tool: Str, from: Int, to: Int) {
+  tab.click(tool)
+  hold(tab, from, to)
+  tab.pointer_up()
+}
+
+pub fn mark(tab: BrowserTab, tool: Str, at: Int) { sweep(tab, tool, at, at) }
+
+// How many of the open tray's breaks are marked as natural, as stained and as the drill's.
+pub fn pins(tab: BrowserTab) -> List<Int> {
+  ["natural", "stained", "drilling"].map(cause => tab.count(css("#tray .break.{cause}")))
+}

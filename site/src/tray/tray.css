@@ -1,0 +1,3 @@
+/* A finger marks by moving along a row, and scrolls the page by moving up or down. */
+#tray { display: block; width: 100%; cursor: crosshair; touch-action: pan-y pinch-zoom; user-select: none }
+.aim { fill: #ffffff26; stroke: white; stroke-width: 2.5 }
