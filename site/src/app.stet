@@ -2,6 +2,7 @@ import widgets/tabs
 import widgets/toasts
 import ./bench
 import ./logbook
+import ./questions { Questions }
 import ./toolbar { Toolbar }
 import ./tray/textures { Textures }
 import ./tray/tray { Tray }
@@ -11,6 +12,7 @@ view Page() {
     <header><h1>"Rock Core Logger"</h1></header>
     <main><Bench/></main>
     <Textures rocks={logbook.ground.rocks}/>
+    <Questions/>
     <toasts.ToastList/>
   </div>
 }

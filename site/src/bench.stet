@@ -10,6 +10,11 @@ pub var tool: Tool = :cause(:natural)
 pub var pointer: Size? = none
 var anchor: Size? = none
 
+// What the page is asking about the block or the loss at a position.
+pub type Question = depth(Size) | length(Size)
+
+pub var question: Question? = none
+
 pub live is_dragging = @anchor is not none
 
 pub live target = if @pointer is some(end) {
@@ -43,7 +48,28 @@ pub fn finish_drag() {
   @anchor = none
 }
 
+pub fn drop_question() { @question = none }
+
 fn use_tool() {
+  match @tool {
+    :block => @question = :depth(@target.blocks[0])
+    :loss => place_loss(@target.losses[0])
+    else => mark_target()
+  }
+}
+
+fn place_loss(at: Size) {
+  column = logbook.log.column
+  match column.run_index(at) {
+    none => toasts.show("First mark the blocks on each side. They tell how much core is missing.")
+    some(_) if logbook.hole.losses.has(at) => @question = :length(at)
+    some(run) if column.runs[run].lost() == 0 =>
+      toasts.show("Nothing is missing from run {run + 1}.")
+    some(_) => mark_target()
+  }
+}
+
+fn mark_target() {
   var hole = logbook.hole
   apply(edit hole, @tool, @target)
   logbook.set_hole(hole)

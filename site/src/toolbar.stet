@@ -20,8 +20,10 @@ pub fn label_of(tool: Tool) -> Text {
 
 pub view Toolbar() {
   <div class="toolbar">
+    <Group title="Depths" tools={[:block]}/>
     <Group title="Rock types" tools={logbook.ground.rocks.map(rock => Tool.rock(rock))}/>
     <Group title="Breaks" tools={[:cause(:natural), :cause(:stained), :cause(:drilling)]}/>
+    <Group title="Gaps" tools={[:loss]}/>
     <ToolButton tool={:eraser}/>
   </div>
 }
@@ -55,7 +57,15 @@ view ToolPicture(tool: Tool) {
         <rect y="23" width="44" height="5" rx="1" fill={inks.of_rock(rock)}/>
       }
       :cause(cause) => <g transform="translate(22 14) scale(1.3)"><Pin cause={cause}/></g>
-      else => {}
+      :block => {
+        <rect x="6" y="1" width="32" height="26" rx="2" fill="#f0d9a6" stroke="#b8975c"/>
+        <text x="22" y="18" font-size="11" font-weight="700" text-anchor="middle">"0.0"</text>
+      }
+      :loss => {
+        <path d="M0 4H13L9 24H0ZM44 4H35L31 24H44Z" fill="#9a9a9c"/>
+        <path d="M16 5H32L28 23H12Z" fill="none" stroke={inks.lost} stroke-dasharray="3 2"/>
+      }
+      :eraser => {}
     }
   </svg>
 }

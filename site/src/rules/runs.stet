@@ -54,6 +54,18 @@ fn asked_lengths(hole: Hole, positions: Span, lost: Size) -> Map<Size, Size> {
   lengths
 }
 
+// The most that can be missing at a position, given what's been measured elsewhere in its run.
+pub fn Run.room_for_loss(self, hole: Hole, at: Size) -> Size {
+  var room = @lost()
+  for other, loss in hole.losses {
+    if other != at and @positions().has(other) and loss is :measured(length) {
+      room -= min(room, length)
+    }
+  }
+
+  room
+}
+
 spec fn core_in(slices: [Slice]) -> [Size] { slices.filter_map(slice => slice.core_position()) }
 
 spec fn rock_between(core: Core, from: Size, to: Size) -> [Int] {

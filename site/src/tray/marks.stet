@@ -1,7 +1,7 @@
 // The technician's marks, which are drawn over the tray.
 import ../inks
 import ../rules/column { Column }
-import ../rules/core { Cause, stretches }
+import ../rules/core { Cause, gap_length, stretches }
 import ../rules/hole { Hole }
 import ../rules/lengths { Span, meters }
 import ../rules/rocks { Rock }
@@ -21,6 +21,12 @@ pub view Marks(hole: Hole, column: Column, rows: Span) {
       <Pin cause={cause}/>
     </g>
   }
+  for at in hole.blocks.keys().filter(it => rows.has(it)).sorted() {
+    <DepthTag at={at} depth={hole.blocks[at]}/>
+  }
+  for at in hole.losses.keys().filter(it => rows.has(it)).sorted() {
+    <LossTag at={at} length={column.missing_at(at)} is_in_gap={hole.core.gaps.has(at)}/>
+  }
   for row in by_row(rows, rows) key row.from { <RowDepths hole={hole} column={column} row={row}/> }
 }
 
@@ -30,6 +36,22 @@ view Ribbon(span: Span, rock: Rock) {
   <g class="ribbon" transform="{place(span.from)} translate(0 {core_height + 5})">
     <rect width={@width} height="16" rx="2" fill={inks.of_rock(rock)}/>
     if @width > 9 * rock.label.size { <text x="6" y="13">{rock.label}</text> }
+  </g>
+}
+
+view DepthTag(at: Size, depth: Int) {
+  <g class="depth-tag" transform="{place(at)} translate(0 {core_height})">
+    <rect x="1" width="68" height="21" rx="4"/>
+    <text x="35" y="16">"{meters(depth)} m"</text>
+  </g>
+}
+
+view LossTag(at: Size, length: Size, is_in_gap: Bool) {
+  live middle = if is_in_gap { -gap_length * units_per_cm / 2 } else { 0 }
+
+  <g class="loss-tag" transform="{place(at)} translate({@middle} {core_height})">
+    <path d="M0 -9L7 0H29V21H-29V0H-7Z" fill={inks.lost}/>
+    <text y="16">"{length} cm"</text>
   </g>
 }
 

@@ -1,0 +1,75 @@
+import test_tabs { BrowserTab, css, open_tab }
+import ./hands { mark, spot }
+
+with test_tabs
+
+fn answer(tab: BrowserTab, text: Str) {
+  tab.type(css("dialog input"), text)
+  tab.press("enter")
+}
+
+fn problem(tab: BrowserTab) -> Text { tab.texts(css("dialog .alert")).join("") }
+
+test "a block offers what's written on it, and marking it gives the core above it depths" {
+  tab = open_tab("/")
+  tab.click("Tray 3")
+  mark(tab, "Block", 1066)
+  expect tab.value("Depth in meters") == "39.50" and tab.count(css(".row-depth")) == 0
+  tab.click("Save")
+  expect tab.texts(css(".depth-tag")) == ["39.50 m"] and tab.texts(css(".row-depth")) == ["38.86"]
+}
+
+test "a tap opens a block's question, and Cancel leaves it as it was" {
+  tab = open_tab("/")
+  tab.click("Block")
+  (x, y) = spot(3)
+  tab.finger_down(css("#tray"), x, y)
+  tab.finger_up()
+  tab.type("Depth in meters", "28")
+  tab.click("Cancel")
+  expect tab.texts(css(".depth-tag")) == ["29.00 m", "31.50 m"]
+  mark(tab, "Block", 3)
+  expect tab.value("Depth in meters") == "29.00"
+}
+
+test "an impossible depth is refused, with the nearest that would do" {
+  tab = open_tab("/")
+  mark(tab, "Block", 260)
+  answer(tab, "deep")
+  expect problem(tab).starts_with("Give a depth from 0 to 300 m")
+  answer(tab, "31.49")
+  expect problem(tab)
+    == "There's 2.50 m of core between this block and the one at 29.00 m, so its depth is at least 31.50 m."
+  answer(tab, "31.74")
+  expect problem(tab).ends_with("the one at 34.00 m, so its depth is at most 31.73 m.")
+  answer(tab, "31.73")
+  expect tab.texts(css(".depth-tag")) == ["29.00 m", "31.73 m"]
+  expect tab.texts(css(".loss-tag")) == ["0 cm"]
+}
+
+test "losses share what their run is missing, and can't be measured at more" {
+  tab = open_tab("/")
+  expect tab.texts(css(".loss-tag")) == ["23 cm"]
+  mark(tab, "Loss", 420)
+  expect tab.texts(css(".loss-tag")) == ["12 cm", "11 cm"]
+  mark(tab, "Loss", 420)
+  answer(tab, "5")
+  expect tab.texts(css(".loss-tag")) == ["18 cm", "5 cm"]
+
+  mark(tab, "Loss", 306)
+  answer(tab, "19")
+  expect problem(tab) == "Give a whole number of centimeters up to 18, or leave it empty."
+  tab.press("escape")
+  mark(tab, "Loss", 420)
+  answer(tab, "")
+  expect tab.texts(css(".loss-tag")) == ["12 cm", "11 cm"]
+}
+
+test "a loss needs a run that has lost something" {
+  tab = open_tab("/")
+  mark(tab, "Loss", 48)
+  expect tab.is_visible("Nothing is missing from run 1.") and tab.count(css(".loss-tag")) == 1
+  tab.click("Tray 3")
+  mark(tab, "Loss", 1119)
+  expect tab.is_visible("First mark the blocks on each side. They tell how much core is missing.")
+}
