@@ -6,3 +6,30 @@
 .definitions { position: absolute; width: 0; height: 0 }
 
 .small-dialog { width: 26rem }
+
+.app { max-width: 110rem; margin-inline: auto; padding: 0 1.25rem 2rem }
+.app > header { display: flex; flex-wrap: wrap; align-items: center; gap: 0.4rem; padding-block: 0.6rem }
+.app h1 { display: flex; align-items: center; gap: 0.5rem; margin: 0 0.75rem 0 0; font-size: 1.2rem }
+
+/* The log is as wide as it can be while all of it stays in the window. */
+.app > main {
+  display: grid;
+  grid-template-columns: minmax(0, 1fr) clamp(22rem, (100dvh - 5rem) * 440 / 720, 35%);
+  align-items: start;
+  gap: 1.25rem;
+}
+
+.bench { display: grid; grid-template-columns: minmax(0, 1fr); gap: 0.5rem }
+.bench [role="tabpanel"] { margin: 0; padding: 0 }
+
+.log {
+  position: sticky;
+  top: 1rem;
+  grid-area: 1 / 2 / span 2;
+  overflow: hidden;
+  border: 1px solid var(--border);
+  border-radius: 0.6rem;
+}
+
+#chart { display: block; width: 100%; font-family: var(--font-sans) }
+#chart .paper { fill: var(--card) }

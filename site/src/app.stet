@@ -1,6 +1,7 @@
 import widgets/tabs
 import widgets/toasts
 import ./bench
+import ./chart/chart { Chart }
 import ./logbook
 import ./questions { Questions }
 import ./toolbar { Toolbar }
@@ -10,7 +11,12 @@ import ./tray/tray { Tray }
 view Page() {
   <div class="app" on.keydown.escape={bench.cancel_drag()}>
     <header><h1>"Rock Core Logger"</h1></header>
-    <main><Bench/></main>
+    <main>
+      <Bench/>
+      <aside class="log" aria-label="Depth log">
+        <Chart name="Example: school borehole" ground={logbook.ground} log={logbook.log}/>
+      </aside>
+    </main>
     <Textures rocks={logbook.ground.rocks}/>
     <Questions/>
     <toasts.ToastList/>

@@ -1,6 +1,6 @@
 // What a person does to the tray, for the page's tests.
 //
-// The example hole has its blocks at these positions, and its last tray isn't logged.
+// The example hole has its blocks at these positions, and it's logged as far as 39.50 m.
 //   0: 29.00 m, 257: 31.50, 500: 34.00, 757: 36.50, 1064: 39.50, 1271: 41.50, 1468: 43.40
 import test_tabs { BrowserTab, css }
 

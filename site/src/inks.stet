@@ -1,4 +1,5 @@
 // The colors that stand for things, on the trays and in the log alike.
+import ./rules/quality { Grade }
 import ./rules/rocks { Rock }
 
 pub const natural: Literal = "#1f9bde"
@@ -18,4 +19,12 @@ pub table of_rock(rock: Rock) -> Literal {
   :scoria       => "#e59f94"
   :tuff         => "#d8e0a0"
   :rhyolite     => "#e8bfe0"
+}
+
+pub table of_grade(grade: Grade) -> Literal {
+  :very_poor => "#d6403a"
+  :poor      => "#e8803a"
+  :fair      => "#e0b32c"
+  :good      => "#93b845"
+  :excellent => "#4c9f6a"
 }

@@ -13,10 +13,11 @@ fn problem(tab: BrowserTab) -> Text { tab.texts(css("dialog .alert")).join("") }
 test "a block offers what's written on it, and marking it gives the core above it depths" {
   tab = open_tab("/")
   tab.click("Tray 3")
-  mark(tab, "Block", 1066)
-  expect tab.value("Depth in meters") == "39.50" and tab.count(css(".row-depth")) == 0
+  mark(tab, "Block", 1273)
+  expect tab.value("Depth in meters") == "41.50" and tab.texts(css(".row-depth")) == ["38.86"]
   tab.click("Save")
-  expect tab.texts(css(".depth-tag")) == ["39.50 m"] and tab.texts(css(".row-depth")) == ["38.86"]
+  expect tab.texts(css(".depth-tag")) == ["39.50 m", "41.50 m"]
+  expect tab.texts(css(".row-depth")) == ["38.86", "39.79", "39.79", "40.79", "40.79"]
 }
 
 test "a tap opens a block's question, and Cancel leaves it as it was" {

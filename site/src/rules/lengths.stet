@@ -24,6 +24,8 @@ type Meters = Decimal(2)
 
 pub fn meters(centimeters: Int) -> Text { "{Meters.units(centimeters)}" }
 
+pub fn Span.in_meters(self) -> Text { "{meters(@from)}–{meters(@to)} m" }
+
 // Reads a number of meters as someone would type it, and gives it in centimeters.
 pub fn read_meters(typed: Str) -> Depth? {
   text = typed.trim()
