@@ -2,6 +2,7 @@ import widgets/tabs
 import widgets/toasts
 import ./bench
 import ./chart/chart { Chart }
+import ./findings { Findings }
 import ./logbook
 import ./questions { Questions }
 import ./toolbar { Toolbar }
@@ -16,6 +17,7 @@ view Page() {
       <aside class="log" aria-label="Depth log">
         <Chart name="Example: school borehole" ground={logbook.ground} log={logbook.log}/>
       </aside>
+      <Findings/>
     </main>
     <Textures rocks={logbook.ground.rocks}/>
     <Questions/>

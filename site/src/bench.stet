@@ -1,6 +1,8 @@
 // What the technician has in front of her: a tray, a tool, and perhaps a drag that's under way.
 import widgets/toasts
 import ./logbook
+import ./rules/core { tray_of }
+import ./rules/lengths { Span }
 import ./rules/tools { Sweep, Target, Tool, apply, break_near, target_of }
 
 pub var tray = 0
@@ -9,6 +11,9 @@ pub var tool: Tool = :cause(:natural)
 // The position that's being pointed at, and the one at which the drag began.
 pub var pointer: Size? = none
 var anchor: Size? = none
+
+// A place that the page is drawing attention to.
+pub var spotlight: Span? = none
 
 // What the page is asking about the block or the loss at a position.
 pub type Question = depth(Size) | length(Size)
@@ -33,11 +38,17 @@ pub fn open_tray(next: Int) {
   @tray = next
 }
 
+pub fn show(span: Span) {
+  open_tray(tray_of(span.from))
+  @spotlight = span
+  Window.scroll_into_view("tray")
+}
+
 pub fn point_at(at: Size) { @pointer = at }
 
 pub fn look_away() { (@pointer, @anchor) = (none, none) }
 
-pub fn begin_drag() { @anchor = @pointer }
+pub fn begin_drag() { (@anchor, @spotlight) = (@pointer, none) }
 
 pub fn cancel_drag() { @anchor = none }
 

@@ -3,7 +3,6 @@ import ../bench
 import ../logbook
 import ../rules/core { tray_span }
 import ../rules/lengths { Span }
-import ../rules/tools { Target }
 import ./layout { by_row, core_height, place, position_at, units_per_cm }
 import ./marks { Marks }
 import ./scenery { Contents, EmptyTray }
@@ -43,15 +42,15 @@ pub view Tray() {
     <EmptyTray/>
     <Contents core={logbook.hole.core} rows={@rows}/>
     <Marks hole={logbook.hole} column={logbook.log.column} rows={@rows}/>
-    <Aim target={bench.target} rows={@rows}/>
+    if bench.spotlight is some(span) { <Outlines spans={[span]} rows={@rows} kind="spotlight"/> }
+    <Outlines spans={bench.target.spans()} rows={@rows} kind="aim"/>
   </svg>
 }
 
-// Outlines what the tool would touch.
-view Aim(target: Target, rows: Span) {
-  for i, span in target.spans().flat_map(it => by_row(it, rows)) key i {
+view Outlines(spans: [Span], rows: Span, kind: Literal) {
+  for i, span in spans.flat_map(it => by_row(it, rows)) key i {
     <rect
-      class="aim"
+      class={kind}
       transform={place(span.from)}
       y="-2"
       width={span.length() * units_per_cm}
