@@ -1,11 +1,12 @@
 import widgets/tabs
 import widgets/toasts
 import ./bench
-import ./chart/chart { Chart }
+import ./chart/panel { LogPanel }
 import ./findings { Findings }
 import ./logbook
 import ./questions { Questions }
 import ./toolbar { Toolbar }
+import ./tray/lens { Lens }
 import ./tray/textures { Textures }
 import ./tray/tray { Tray }
 
@@ -14,9 +15,7 @@ view Page() {
     <header><h1>"Rock Core Logger"</h1></header>
     <main>
       <Bench/>
-      <aside class="log" aria-label="Depth log">
-        <Chart name="Example: school borehole" ground={logbook.ground} log={logbook.log}/>
-      </aside>
+      <LogPanel/>
       <Findings/>
     </main>
     <Textures rocks={logbook.ground.rocks}/>
@@ -40,5 +39,6 @@ view Bench() {
       view label(index) { "Tray {index + 1}" }
     </tabs.Tabs>
     <tabs.Panel id="trays"><Tray/></tabs.Panel>
+    <Lens/>
   </section>
 }

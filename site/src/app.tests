@@ -4,7 +4,7 @@ with test_tabs
 
 test "each tray shows the depths that are written on its blocks" {
   tab = open_tab("/")
-  expect tab.texts(css(".block")) == ["29.00", "31.50"]
+  expect tab.texts(css("#tray .block")) == ["29.00", "31.50"]
   tab.click("Tray 2")
-  expect tab.texts(css(".block")) == ["34.00", "36.50"]
+  expect tab.texts(css("#tray .block")) == ["34.00", "36.50"]
 }

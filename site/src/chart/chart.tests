@@ -1,5 +1,5 @@
 import test_tabs { BrowserTab, css, open_tab }
-import ../hands { mark, sweep }
+import ../hands { mark, point, sweep }
 
 with test_tabs
 
@@ -61,4 +61,18 @@ test "a loss that isn't marked is shown at the bottom of its run" {
   tab = open_tab("/")
   mark(tab, "Erase", 306)
   expect words(tab, ".layer-label text").contains("Lost, not placed | 33.77–34.00 m")
+}
+
+test "the chart shows the open tray and the pointer, and a click on it finds the core" {
+  tab = open_tab("/")
+  point(tab, 332)
+  expect drawn_depths(tab, ".open-tray, .pointed") == [(2900, 3400), (3235, 3235)]
+
+  // That's 36.10 m, which is in the 41 cm piece that begins the second tray's third row.
+  tab.point_at(css("#links"), 180.0, 486.0)
+  tab.pointer_down()
+  tab.pointer_up()
+  expect drawn_depths(tab, ".open-tray") == [(3400, 3886)]
+  expect tab.attribute(css(".spotlight"), "transform") == "translate(60 254)"
+  expect tab.attribute(css(".spotlight"), "width") == "410"
 }

@@ -12,6 +12,11 @@ pub fn Scale.y(self, depth: Int) -> F64 {
   plot_top + plot_height * F64(depth - @depths.from) / F64(@depths.length())
 }
 
+pub fn Scale.depth_at(self, y: F64) -> Int? {
+  depth = @depths.from + try ((y - plot_top) / plot_height * F64(@depths.length())).floor().to_int()
+  if @depths.has(depth) { depth } else { none }
+}
+
 pub fn Scale.thickness(self, span: Span) -> F64 { @y(span.to) - @y(span.from) }
 
 pub fn Scale.middle(self, span: Span) -> F64 { (@y(span.from) + @y(span.to)) / 2.0 }

@@ -37,6 +37,13 @@ pub fn Column.depths(self) -> Span { Span { from: @top, to: @top + @slices.size 
 // The depth of the core at a position. It has none until a block is marked on each side of it.
 pub fn Column.depth_of(self, at: Size) -> Int? { @top + try @slices.find(:core(at)) }
 
+// The depths from the first to the last of the core that's in a part of the trays.
+pub fn Column.depths_of(self, positions: Span) -> Span? {
+  first = try @slices.find_where(it => it is :core(at) and positions.has(at))
+  last = try @slices.find_last_where(it => it is :core(at) and positions.has(at))
+  Span { from: @top + first, to: @top + last + 1 }
+}
+
 // The position of the core that's at a depth, or the nearest below it, or else the very last.
 pub fn Column.position_near(self, depth: Int) -> Size? {
   below = @slices[(depth - @top).clamp(0, @slices.size)..]

@@ -23,11 +23,12 @@ pub view EmptyTray() {
   }
 }
 
-// Everything that lies in some whole rows.
-pub view Contents(core: Core, rows: Span) {
+// Everything that lies in some whole rows. Each `drawing` on the page has its own number, which
+// keeps its ids apart from the others'.
+pub view Contents(core: Core, rows: Span, drawing: Int = 0) {
   live pieces = shapes.pieces(core, rows)
 
-  for piece in @pieces { <CorePiece piece={piece}/> }
+  for piece in @pieces { <CorePiece piece={piece} drawing={drawing}/> }
   for block in core.blocks.filter(it => rows.has(it.at)) key block.at {
     <WoodenBlock block={block}/>
   }
@@ -41,10 +42,10 @@ pub view Contents(core: Core, rows: Span) {
 const chips =
   "M-46 52l3-11 10 2 3 10zM-28 55l2-9 9 3-1 7zM-36 37l6-8 7 6-5 7zM-41 24l5-3 2 6zM-25 20l5 1-3 5z"
 
-view CorePiece(piece: Piece) {
+view CorePiece(piece: Piece, drawing: Int) {
   <g class="piece" transform={place(piece.at)}>
-    <clipPath id="piece-{piece.at}"><path d={piece.outline}/></clipPath>
-    <g clip-path="url(#piece-{piece.at})">
+    <clipPath id="piece-{drawing}-{piece.at}"><path d={piece.outline}/></clipPath>
+    <g clip-path="url(#piece-{drawing}-{piece.at})">
       for i, part in piece.parts key i {
         <path d={part.outline} fill="url(#texture-{Int(part.rock)})"/>
       }
