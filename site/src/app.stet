@@ -1,8 +1,12 @@
+import widgets/shortcuts
 import widgets/tabs
 import widgets/toasts
+import widgets/tooltips
 import ./bench
 import ./chart/panel { LogPanel }
 import ./findings { Findings }
+import ./header { Header }
+import ./keys
 import ./logbook
 import ./questions { Questions }
 import ./toolbar { Toolbar }
@@ -11,8 +15,13 @@ import ./tray/textures { Textures }
 import ./tray/tray { Tray }
 
 view Page() {
-  <div class="app" on.keydown.escape={bench.cancel_drag()}>
-    <header><h1>"Rock Core Logger"</h1></header>
+  var listener = shortcuts.Listener()
+
+  <div
+    class="app"
+    on.keydown={if @listener.press(event, keys.commands) is some(id) { keys.run(id) }}
+  >
+    <Header/>
     <main>
       <Bench/>
       <LogPanel/>
@@ -21,6 +30,7 @@ view Page() {
     <Textures rocks={logbook.ground.rocks}/>
     <Questions/>
     <toasts.ToastList/>
+    <tooltips.Tooltips/>
   </div>
 }
 

@@ -1,7 +1,7 @@
 // What the technician has in front of her: a tray, a tool, and perhaps a drag that's under way.
 import widgets/toasts
 import ./logbook
-import ./rules/core { tray_of }
+import ./rules/core { tray_of, tray_span }
 import ./rules/lengths { Span }
 import ./rules/tools { Sweep, Target, Tool, apply, break_near, target_of }
 
@@ -44,7 +44,9 @@ pub fn show(span: Span) {
   Window.scroll_into_view("tray")
 }
 
-pub fn point_at(at: Size) { @pointer = at }
+pub fn point_at(at: Size) { (@tray, @pointer) = (tray_of(at), at) }
+
+pub fn enter_tray() { point_at(tray_span(@tray).from) }
 
 pub fn look_away() { (@pointer, @anchor) = (none, none) }
 

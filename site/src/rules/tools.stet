@@ -102,6 +102,17 @@ pub fn target_of(hole: Hole, tool: Tool, sweep: Sweep) -> Target {
   }
 }
 
+// The places that the arrow keys stop at. Every piece begins with a break, so those do for both.
+pub fn stops(core: Core, tool: Tool) -> List<Size> {
+  (blocks, breaks) = (core.blocks.map(it => it.at), core.breaks.map(it => it.at))
+  match tool {
+    :block => blocks
+    :cause(_) => breaks.filter(at => core.needs_judging(at))
+    :rock(_) | :loss => breaks
+    :eraser => (blocks + breaks).sorted()
+  }
+}
+
 // The block tool changes nothing by itself, since it has to ask for a depth.
 pub fn apply(edit hole: Hole, tool: Tool, target: Target) {
   match tool {

@@ -1,4 +1,4 @@
 /* A finger marks by moving along a row, and scrolls the page by moving up or down. */
-#tray { display: block; width: 100%; cursor: crosshair; touch-action: pan-y pinch-zoom; user-select: none }
+#tray { display: block; width: 100%; border-radius: 0.6rem; cursor: crosshair; touch-action: pan-y pinch-zoom; user-select: none }
 .aim { fill: #ffffff26; stroke: white; stroke-width: 2.5 }
 .spotlight { fill: none; stroke: #6fe0ff; stroke-width: 5; filter: drop-shadow(0 0 7px #6fe0ff) }

@@ -1,5 +1,6 @@
-// The tray that's on the bench, which hears the pointer.
+// The tray that's on the bench, which hears the pointer and the keys.
 import ../bench
+import ../keys
 import ../logbook
 import ../rules/core { tray_span }
 import ../rules/lengths { Span }
@@ -11,12 +12,17 @@ pub view Tray() {
   live rows = tray_span(bench.tray)
 
   // Only the pointer that began a drag can go on with it, so a resting palm marks nothing.
-  var dragger = 0
+  var dragger: Int? = none
 
-  fn is_ignored(event: PointerEvent) -> Bool { bench.is_dragging and event.id != @dragger }
+  fn is_ignored(event: PointerEvent) -> Bool {
+    bench.is_dragging and @dragger is some(id) and id != event.id
+  }
 
   fn follow(event: PointerEvent) {
     if is_ignored(event) { return }
+
+    // A drag that no pointer began is the keys', which the mouse shouldn't stretch by accident.
+    if @dragger is none { bench.cancel_drag() }
     scale = F64(layout.width) / event.width
     bench.point_at(position_at(bench.tray, event.x * scale, event.y * scale))
   }
@@ -28,15 +34,24 @@ pub view Tray() {
     bench.begin_drag()
   }
 
+  fn release(event: PointerEvent, is_canceled: Bool) {
+    if @dragger != event.id { return }
+    @dragger = none
+    if is_canceled { bench.look_away() } else { bench.finish_drag() }
+  }
+
   <svg
     id="tray"
     viewBox="0 0 {layout.width} {layout.height}"
     role="application"
     aria-label="Core tray"
+    tabindex="0"
+    on.keydown={keys.press_on_tray(event)}
+    on.blur={bench.cancel_drag()}
     on.pointerdown={press(event)}
     on.pointermove={follow(event)}
-    on.pointerup={if not is_ignored(event) { bench.finish_drag() }}
-    on.pointercancel={if not is_ignored(event) { bench.look_away() }}
+    on.pointerup={release(event, is_canceled: false)}
+    on.pointercancel={release(event, is_canceled: true)}
     on.pointerleave={if not event.touch and not bench.is_dragging { bench.look_away() }}
   >
     <EmptyTray/>

@@ -1,0 +1,35 @@
+import icons { Icon }
+import ./help { Help }
+import ./logbook
+
+pub view Header() {
+  var shows_help = false
+
+  <header>
+    <h1><Icon name={icons.droplets} class="primary"/>"Rock Core Logger"</h1>
+    <div class="actions">
+      <button
+        class="ghost icon"
+        aria-label="Undo"
+        data-tip="Undo"
+        disabled={not logbook.can_undo}
+        on.click={logbook.undo()}
+      >
+        <Icon name={icons.undo_2}/>
+      </button>
+      <button
+        class="ghost icon"
+        aria-label="Redo"
+        data-tip="Redo"
+        disabled={not logbook.can_redo}
+        on.click={logbook.redo()}
+      >
+        <Icon name={icons.redo_2}/>
+      </button>
+      <button class="ghost" on.click={@shows_help = true}>
+        <Icon name={icons.book_open}/>"Guide"
+      </button>
+    </div>
+    if @shows_help { <Help on.close={@shows_help = false}/> }
+  </header>
+}
