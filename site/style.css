@@ -12,6 +12,7 @@
 .app { max-width: 110rem; margin-inline: auto; padding: 0 1.25rem 2rem }
 .app > header { display: flex; flex-wrap: wrap; align-items: center; gap: 0.4rem; padding-block: 0.6rem }
 .app .actions { display: flex; gap: 0.15rem; margin-left: auto }
+.borehole span { max-width: min(16rem, 42vw); overflow: hidden; text-overflow: ellipsis; white-space: nowrap }
 .app h1 { display: flex; align-items: center; gap: 0.5rem; margin: 0 0.75rem 0 0; font-size: 1.2rem }
 
 /* The log is as wide as it can be while all of it stays in the window. */

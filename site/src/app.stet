@@ -1,3 +1,4 @@
+import widgets/dialog
 import widgets/shortcuts
 import widgets/tabs
 import widgets/toasts
@@ -21,17 +22,23 @@ view Page() {
     class="app"
     on.keydown={if @listener.press(event, keys.commands) is some(id) { keys.run(id) }}
   >
-    <Header/>
-    <main>
-      <Bench/>
-      <LogPanel/>
-      <Findings/>
-    </main>
-    <Textures rocks={logbook.ground.rocks}/>
-    <Questions/>
+    if not logbook.is_loading { <Workspace/> }
+    <dialog.ConfirmDialog/>
     <toasts.ToastList/>
     <tooltips.Tooltips/>
   </div>
+}
+
+view Workspace() {
+  <Header/>
+  if logbook.unreadable_count > 0 {
+    <p class="alert warning">
+      "{logbook.unreadable_count.with_noun("saved hole", "saved holes")} couldn't be read by this page."
+    </p>
+  }
+  <main><Bench/><LogPanel/><Findings/></main>
+  <Textures rocks={logbook.ground.rocks}/>
+  <Questions/>
 }
 
 view Bench() {

@@ -28,6 +28,14 @@ pub live target = if @pointer is some(end) {
   Target {}
 }
 
+task clear_for_another_hole {
+  restart on logbook.open_id
+
+  open_tray(0)
+  (@spotlight, @question) = (none, none)
+  @tool = if logbook.hole.blocks.is_empty() { :block } else { :cause(:natural) }
+}
+
 pub fn pick_up(next: Tool) {
   cancel_drag()
   @tool = next

@@ -1,4 +1,5 @@
 import icons { Icon }
+import ./boreholes { BoreholeMenu }
 import ./help { Help }
 import ./logbook
 
@@ -7,6 +8,7 @@ pub view Header() {
 
   <header>
     <h1><Icon name={icons.droplets} class="primary"/>"Rock Core Logger"</h1>
+    <BoreholeMenu/>
     <div class="actions">
       <button
         class="ghost icon"

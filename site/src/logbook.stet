@@ -1,32 +1,96 @@
-// The hole that's being logged, and what follows from its marks.
+// The boreholes, which are saved in the browser, and what follows from the marks on the open one.
+import json { Json }
+import page
+import storage
 import extra/undo as undoing
 import ./rules/answers { logged_up_to }
 import ./rules/depth_log { log_of }
-import ./rules/drilling { drill }
+import ./rules/drilling { TrayCount, drill }
 import ./rules/hole { Hole }
 import ./rules/rocks { Ground }
 
-pub var hole = example()
-pub live ground = Ground.basement
-pub live log = log_of(@hole)
+// The core is saved along with the marks, so a change to the generator can't spoil anyone's work.
+pub data Borehole { name: Text, ground: Ground, hole: Hole }
 
+Borehole is Json
+
+live saved = storage.records<Borehole>("boreholes", on.outside_change: @history.clear())
+live last_opened = storage.slot<Text>("last-opened", "")
+
+// The example stands in while nothing is saved, and is saved like any other once it's changed.
+var example_id = page.uuid()
+var chosen_id = @last_opened.value
 var history = undoing.History<Hole>.new(max_steps: 200)
 
+live boreholes = if @saved.all.is_empty() {
+  Map.of([@example_id], id => (id, example()))
+} else {
+  @saved.all
+}
+
+pub live is_loading = @saved.is_loading
+pub live unreadable_count = @saved.unreadable.size
+pub live listing = @boreholes.keys().map(id => (@boreholes[id].name, id)).sorted()
+pub live open_id = if @boreholes.has(@chosen_id) { @chosen_id } else { @listing[0].1 }
+pub live name = @boreholes[@open_id].name
+pub live ground = @boreholes[@open_id].ground
+pub live hole = @boreholes[@open_id].hole
+pub live log = log_of(@hole)
 pub live can_undo = @history.can_undo()
 pub live can_redo = @history.can_redo()
 
-// The first visit has a hole whose last two runs are left to do, so there's a log to see at once.
-fn example() -> Hole {
+// Only its last two runs are left to do, so the first visit has a log to see at once.
+fn example() -> Borehole {
   core = drill(:basement, 3, 22)
-  logged_up_to(core, core.blocks[4].at + 1)
+  Borehole {
+    name: "Example: school borehole",
+    ground: :basement,
+    hole: logged_up_to(core, core.blocks[4].at + 1),
+  }
+}
+
+pub fn open(id: Str) {
+  if id != @open_id { @history.clear() }
+  @chosen_id = id
+  @last_opened.set(id)
+}
+
+pub fn add(title: Str, kind: Ground, trays: TrayCount) {
+  // The example would otherwise vanish as the first hole is saved.
+  if @saved.all.is_empty() { save(@hole) }
+  id = page.uuid()
+  core = drill(kind, trays, Random.below(1 << 32))
+  open(id)
+  @saved.set(id, Borehole { name: title, ground: kind, hole: Hole(core) })
+}
+
+pub fn rename(id: Str, title: Str) {
+  renamed = Borehole { ..(@boreholes.get(id) else return), name: title }
+  open(id)
+  @saved.set(id, renamed)
+}
+
+pub fn delete(id: Str) {
+  @saved.remove(id)
+  @history.clear()
+}
+
+fn save(take changed: Hole) {
+  @saved.set(@open_id, Borehole { ..@boreholes[@open_id], hole: changed })
 }
 
 pub fn set_hole(take changed: Hole) {
   if changed == @hole { return }
   @history.record(@hole)
-  @hole = changed
+  save(changed)
 }
 
-pub fn undo() { @history.undo(edit @hole) }
+pub fn undo() {
+  var changed = @hole
+  if @history.undo(edit changed) { save(changed) }
+}
 
-pub fn redo() { @history.redo(edit @hole) }
+pub fn redo() {
+  var changed = @hole
+  if @history.redo(edit changed) { save(changed) }
+}

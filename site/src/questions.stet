@@ -6,10 +6,23 @@ import ./rules/core { Block }
 import ./rules/hole { Clash, Loss }
 import ./rules/lengths { max_depth, meters, read_meters }
 
+// Another tab can take away the run that a question is about.
+live asked_run = if bench.question is some(:length(at)) {
+  logbook.log.column.run_index(at)
+} else {
+  none
+}
+
+task drop_stale_question {
+  run while bench.question is some(:length(_)) and @asked_run is none
+
+  bench.drop_question()
+}
+
 pub view Questions() {
   match bench.question {
     some(:depth(at)) => <DepthQuestion key={at} at={at}/>
-    some(:length(at)) => <LengthQuestion key={at} at={at}/>
+    some(:length(at)) => if @asked_run is some(run) { <LengthQuestion key={at} at={at} run={run}/> }
     none => {}
   }
 }
@@ -64,9 +77,8 @@ view DepthQuestion(at: Size) {
   </Asking>
 }
 
-view LengthQuestion(at: Size) {
-  live run = logbook.log.column.run_index(at) else panic("only a loss in a run is asked about")
-  live most = logbook.log.column.runs[@run].room_for_loss(logbook.hole, at)
+view LengthQuestion(at: Size, run: Size) {
+  live most = logbook.log.column.runs[run].room_for_loss(logbook.hole, at)
   var typed = if logbook.hole.losses.get(at) is some(:measured(length)) { "{length}" } else { "" }
   var problem = ""
 
@@ -84,7 +96,7 @@ view LengthQuestion(at: Size) {
 
   <Asking title="Missing core" problem={@problem} on.save={save()}>
     <p>
-      "Run {@run + 1} has {@most} cm to account for. "
+      "Run {run + 1} has {@most} cm to account for. "
       "Leave this empty to share that evenly with its other unmeasured losses."
     </p>
     <label>

@@ -2,6 +2,7 @@
 //
 // A position counts centimeters along the rows, as though every row of every tray were laid end to
 // end. So position 730 is 30 cm into the third row of the second tray.
+import json { Json }
 import ./lengths { Depth, Span }
 import ./rocks { Rock }
 
@@ -33,6 +34,8 @@ pub fn Block.span(self) -> Span { Span { from: @at, to: @at + block_length } }
 // `rocks` has what lies at each position, which is none for a block or an empty place. `gaps` has
 // the breaks before which the drillers left a space, because core is missing there.
 pub data Core { rocks: List<Rock?>, breaks: List<Break>, blocks: List<Block>, gaps: List<Size> }
+
+pub Core is Json
 
 pub fn gap_before(at: Int) -> Span { Span { from: at - gap_length, to: at } }
 

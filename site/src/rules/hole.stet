@@ -1,5 +1,6 @@
 // A hole's core, and the marks that the technician has made on it. Only the functions here can
 // change the marks.
+import json { Json }
 import ./core { Block, Cause, Core }
 import ./lengths { Depth, Span }
 import ./rocks { Rock }
@@ -28,6 +29,9 @@ pub type Hole {
     }
   }
   claim every at, _ in @breaks { @core.needs_judging(at) }
+
+// Reading a saved hole tests the claims above.
+pub Hole is Json
 
 pub fn Hole.new(take core: Core) -> Hole {
   rocks: List<Rock?> = List.filled(core.rocks.size, none)

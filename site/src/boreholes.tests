@@ -1,0 +1,94 @@
+import test_tabs { BrowserTab, becomes_true, css, open_tab, role }
+import ./hands { mark, pins }
+
+with test_tabs
+
+fn drill_hole(tab: BrowserTab, name: Str) {
+  tab.click("New hole")
+  tab.type("Name", name)
+  tab.type(css("dialog select"), "Volcanic highland")
+  tab.click("Drill it")
+}
+
+test "marks are still there after a reload" {
+  tab = open_tab("/")
+  mark(tab, "Natural", 48)
+  tab.reload()
+  expect pins(tab) == [7, 5, 6] and tab.texts(css(".loss-tag")) == ["23 cm"]
+}
+
+test "a new hole starts afresh, with no tray, tool or undo from the last" {
+  tab = open_tab("/")
+  tab.click("Tray 3")
+  mark(tab, "Granite", 1350)
+  drill_hole(tab, "Market")
+  expect tab.texts(css("[role=tab]")) == ["Tray 1", "Tray 2"]
+  expect tab.texts(css("[role=tab][aria-selected=true]")) == ["Tray 1"]
+  expect tab.attribute("Block", "aria-pressed") == "true" and tab.is_visible("Basalt")
+  expect tab.is_disabled("Undo") and tab.is_visible("No depths yet")
+
+  tab.reload()
+  expect tab.texts("Boreholes") == ["Market"]
+  tab.click("Boreholes")
+  tab.click(role(:menuitemradio, "Example: school borehole"))
+  expect pins(tab) == [6, 5, 7]
+}
+
+test "a hole needs a name and a sensible number of trays" {
+  tab = open_tab("/")
+  tab.click("New hole")
+  tab.type(css("[type=number]"), "7")
+  tab.click("Drill it")
+  tab.type("Name", " ")
+  expect tab.is_disabled("Drill it")
+  tab.click("Cancel")
+  expect tab.texts("Boreholes") == ["Example: school borehole"]
+}
+
+test "a hole can be renamed, and is deleted only once that's confirmed" {
+  tab = open_tab("/")
+  drill_hole(tab, "Market")
+  for target in ["Boreholes", "Rename…"] { tab.click(target) }
+  tab.type("Name", "Clinic")
+  for target in ["Rename", "Boreholes", "Delete…", "Cancel"] { tab.click(target) }
+  expect tab.texts("Boreholes") == ["Clinic"]
+  for target in ["Boreholes", "Delete…", "Delete", "Boreholes"] { tab.click(target) }
+  expect tab.texts(role(:menuitemradio)) == ["Example: school borehole"]
+}
+
+test "two tabs build on each other's marks, and neither can undo the other's" {
+  (first, second) = (open_tab("/"), open_tab("/"))
+  mark(first, "Natural", 48)
+  expect becomes_true(2s, () => pins(second) == [7, 5, 6])
+  mark(first, "Block", 3)
+  mark(second, "Stained", 92)
+  expect becomes_true(2s, () => first.count(css("[aria-label=Undo]:disabled")) == 1)
+  first.type("Depth in meters", "28.90")
+  first.click("Save")
+  expect becomes_true(2s, () => second.texts(css(".depth-tag")) == ["28.90 m", "31.50 m"])
+  expect pins(first) == [7, 6, 5] and pins(second) == [7, 6, 5]
+}
+
+test "a question about a loss goes if another tab takes away its run" {
+  (first, second) = (open_tab("/"), open_tab("/"))
+  mark(first, "Loss", 306)
+  expect first.is_visible("Missing core")
+  for at in [3, 260] { mark(second, "Erase", at) }
+  expect becomes_true(2s, () => not first.is_visible("Missing core"))
+}
+
+test "a saved hole that breaks the rules is left alone, and isn't shown" {
+  tab = open_tab("/")
+  tab.store_file("boreholes/1", saved_hole(bottom: 101).bytes)
+  expect becomes_true(2s, () => tab.is_visible("1 saved hole couldn't be read by this page."))
+  tab.store_file("boreholes/1", saved_hole(bottom: 102).bytes)
+  expect becomes_true(2s, () => tab.texts("Boreholes") == ["Tiny"])
+}
+
+// It has 2 cm of core, in a run from 100 cm to `bottom`.
+fn saved_hole(bottom: Int) -> Text {
+  `{"name":"Tiny","ground":"basin","hole":{"blocks":[[0,100],[2,BOTTOM]],"breaks":[],"losses":[],`.replace(
+    "BOTTOM",
+    "{bottom}",
+  ) + `"rocks":[null,null],"core":{"rocks":["shale","shale"],"breaks":[],"blocks":[],"gaps":[]}}}`
+}
