@@ -6,6 +6,7 @@
 .definitions { position: absolute; width: 0; height: 0 }
 
 .small-dialog { width: 26rem }
+.mistake { flex-wrap: wrap; justify-content: space-between }
 .guide { width: 30rem }
 .guide li + li { margin-top: 0.4rem }
 
@@ -24,6 +25,7 @@
 }
 
 .bench { display: grid; grid-template-columns: minmax(0, 1fr); gap: 0.5rem }
+.tray-bar { display: flex; flex-wrap: wrap-reverse; align-items: center; gap: 0.25rem 1rem }
 .bench [role="tabpanel"] { margin: 0; padding: 0 }
 
 .log {

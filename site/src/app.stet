@@ -5,6 +5,7 @@ import widgets/toasts
 import widgets/tooltips
 import ./bench
 import ./chart/panel { LogPanel }
+import ./coach { Coach }
 import ./findings { Findings }
 import ./header { Header }
 import ./keys
@@ -46,15 +47,18 @@ view Bench() {
 
   <section class="bench" aria-label="Bench">
     <Toolbar/>
-    <tabs.Tabs
-      id="trays"
-      aria-label="Trays"
-      items={@trays}
-      selected={bench.tray}
-      on.select={bench.open_tray(value)}
-    >
-      view label(index) { "Tray {index + 1}" }
-    </tabs.Tabs>
+    <div class="tray-bar">
+      <tabs.Tabs
+        id="trays"
+        aria-label="Trays"
+        items={@trays}
+        selected={bench.tray}
+        on.select={bench.open_tray(value)}
+      >
+        view label(index) { "Tray {index + 1}" }
+      </tabs.Tabs>
+      <Coach/>
+    </div>
     <tabs.Panel id="trays"><Tray/></tabs.Panel>
     <Lens/>
   </section>

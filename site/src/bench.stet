@@ -47,7 +47,8 @@ pub fn open_tray(next: Int) {
 }
 
 pub fn show(span: Span) {
-  open_tray(tray_of(span.from))
+  cancel_drag()
+  point_at(span.middle())
   @spotlight = span
   Window.scroll_into_view("tray")
 }

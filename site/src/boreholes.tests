@@ -51,7 +51,7 @@ test "a hole can be renamed, and is deleted only once that's confirmed" {
   for target in ["Boreholes", "Rename…"] { tab.click(target) }
   tab.type("Name", "Clinic")
   for target in ["Rename", "Boreholes", "Delete…", "Cancel"] { tab.click(target) }
-  expect tab.texts("Boreholes") == ["Clinic"]
+  expect tab.texts("Boreholes") == ["Clinic"] and tab.texts(css("#chart > text")) == ["Clinic"]
   for target in ["Boreholes", "Delete…", "Delete", "Boreholes"] { tab.click(target) }
   expect tab.texts(role(:menuitemradio)) == ["Example: school borehole"]
 }

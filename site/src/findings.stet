@@ -10,6 +10,7 @@ import ./rules/zones { Zone, least_fractures, widest_spacing }
 
 pub view Findings() {
   <div class="findings">
+    if logbook.caution is some(words) { <p class="caution alert warning">{words}</p> }
     <section>
       <h2>"Where water might enter"</h2>
       if logbook.log.zones.is_empty() {

@@ -7,6 +7,7 @@ import ./rules/answers { logged_up_to }
 import ./rules/depth_log { log_of }
 import ./rules/drilling { TrayCount, drill }
 import ./rules/hole { Hole }
+import ./rules/progress
 import ./rules/rocks { Ground }
 
 // The core is saved along with the marks, so a change to the generator can't spoil anyone's work.
@@ -36,6 +37,8 @@ pub live name = @boreholes[@open_id].name
 pub live ground = @boreholes[@open_id].ground
 pub live hole = @boreholes[@open_id].hole
 pub live log = log_of(@hole)
+pub live chores = progress.chores_of(@hole)
+pub live caution = progress.caution(@hole, @log.column)
 pub live can_undo = @history.can_undo()
 pub live can_redo = @history.can_redo()
 

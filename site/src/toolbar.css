@@ -1,5 +1,7 @@
 .toolbar { display: flex; flex-wrap: wrap; align-items: end; justify-content: space-between; gap: 0.6rem }
 .title { display: flex; justify-content: space-between; gap: 0.5rem; margin-bottom: 0.25rem; font-size: 0.75rem; font-weight: 600 }
+.group { min-width: 5.4rem }
+.left { font-weight: 400 }
 .tools { display: flex; gap: 3px }
 .tools .tool { flex: auto }
 

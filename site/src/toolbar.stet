@@ -3,6 +3,7 @@ import icons { Icon }
 import ./bench
 import ./inks
 import ./logbook
+import ./rules/lengths { Span, meters }
 import ./rules/tools { Tool }
 import ./tray/marks { Pin }
 
@@ -20,17 +21,38 @@ pub fn label_of(tool: Tool) -> Text {
 
 pub view Toolbar() {
   <div class="toolbar">
-    <Group title="Depths" tools={[:block]}/>
-    <Group title="Rock types" tools={logbook.ground.rocks.map(rock => Tool.rock(rock))}/>
-    <Group title="Breaks" tools={[:cause(:natural), :cause(:stained), :cause(:drilling)]}/>
-    <Group title="Gaps" tools={[:loss]}/>
+    <Group title="Depths" tools={[:block]} left={count_of(logbook.chores.blocks)}/>
+    <Group
+      title="Rock types"
+      tools={logbook.ground.rocks.map(rock => Tool.rock(rock))}
+      left={length_of(logbook.chores.rock)}
+    />
+    <Group
+      title="Breaks"
+      tools={[:cause(:natural), :cause(:stained), :cause(:drilling)]}
+      left={count_of(logbook.chores.breaks)}
+    />
+    <Group title="Gaps" tools={[:loss]} left={count_of(logbook.chores.gaps)}/>
     <ToolButton tool={:eraser}/>
   </div>
 }
 
-view Group(title: Str, tools: [Tool]) {
+fn count_of(chores: [Span]) -> Text? {
+  if chores.is_empty() { none } else { "{chores.size}" }
+}
+
+fn length_of(chores: [Span]) -> Text? {
+  if chores.is_empty() { none } else { "{meters(chores.sum(it => it.length()))} m" }
+}
+
+view Group(title: Str, tools: [Tool], left: Text?) {
   <div class="group" role="group" aria-label={title}>
-    <div class="title">{title}</div>
+    <div class="title">
+      {title}
+      <span class="left" class.success={left is none}>
+        if left is some(amount) { "{amount} left" } else { "Done" }
+      </span>
+    </div>
     <div class="tools">
       for i, tool in tools key i { <ToolButton tool={tool}/> }
     </div>

@@ -14,7 +14,7 @@ const rqd_x = 94
 const column_x = 152
 const zones_x = 322
 
-pub view Chart(name: Str, ground: Ground, log: DepthLog) {
+pub view Chart(name: Str, ground: Ground, log: DepthLog, caution: Text?) {
   <svg
     id="chart"
     viewBox="0 0 {width} {height}"
@@ -26,7 +26,10 @@ pub view Chart(name: Str, ground: Ground, log: DepthLog) {
   >
     <Symbols rocks={ground.rocks}/>
     <rect class="paper" width={width} height={height} fill="white"/>
-    <text x="14" y="27" font-size="16" font-weight="700">{name}</text>
+    <text x="14" y="24" font-size="16" font-weight="700">{name}</text>
+    if caution is some(words) {
+      <text class="caution" x="14" y="55" font-size="10" fill="#cf5a00">{words}</text>
+    }
     if log.runs.is_empty() { <Blank/> } else { <Headings log={log}/><Plot log={log}/><Key/> }
   </svg>
 }
@@ -58,7 +61,7 @@ fn summary(log: DepthLog) -> Text {
 }
 
 view Headings(log: DepthLog) {
-  <text class="summary" x="14" y="45" font-size="12" opacity="0.75">{summary(log)}</text>
+  <text class="summary" x="14" y="41" font-size="12" opacity="0.75">{summary(log)}</text>
   <g font-size="10" font-weight="600" transform="translate(0 {plot_top - 9.0})">
     <text x="14">"Depth"</text>
     <text x={recovery_x + 3}>"Rec. %"</text>

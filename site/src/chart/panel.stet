@@ -7,7 +7,7 @@ import ./scale { Scale, height, width }
 
 pub view LogPanel() {
   <aside class="log" aria-label="Depth log">
-    <Chart name="Example: school borehole" ground={logbook.ground} log={logbook.log}/>
+    <Chart name={logbook.name} ground={logbook.ground} log={logbook.log} caution={logbook.caution}/>
     if not logbook.log.runs.is_empty() {
       <Links scale={Scale { depths: logbook.log.column.depths() }}/>
     }

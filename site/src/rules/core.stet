@@ -39,6 +39,15 @@ pub Core is Json
 
 pub fn gap_before(at: Int) -> Span { Span { from: at - gap_length, to: at } }
 
+// A break has no length, so this is what's outlined to show one.
+pub fn break_span(at: Size) -> Span {
+  Span { from: if starts_row(at) { at } else { at - 2 }, to: at + 2 }
+}
+
+pub fn describe_position(at: Int) -> Text {
+  "Tray {tray_of(at) + 1}, row {at / row_length % rows_per_tray + 1}, {at % row_length} cm"
+}
+
 pub fn starts_row(at: Int) -> Bool { at % row_length == 0 }
 
 pub fn tray_of(at: Int) -> Int { at / tray_length }

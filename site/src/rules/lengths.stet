@@ -17,8 +17,7 @@ pub fn Span.overlap(self, other: Span) -> Int {
   max(0, min(@to, other.to) - max(@from, other.from))
 }
 
-// A break has no length, so this is what's outlined to show one.
-pub fn around(at: Int) -> Span { Span { from: at - 2, to: at + 2 } }
+pub fn Span.middle(self) -> Int { (@from + @to) / 2 }
 
 type Meters = Decimal(2)
 

@@ -1,7 +1,7 @@
 // What each tool does when it's clicked on the trays, or dragged along them.
-import ./core { Break, Cause, Core, block_length, gap_before }
+import ./core { Break, Cause, Core, block_length, break_span, gap_before }
 import ./hole { Hole }
-import ./lengths { Span, around }
+import ./lengths { Span }
 import ./rocks { Rock }
 
 pub type Tool = block | rock(Rock) | cause(Cause) | loss | eraser
@@ -25,7 +25,7 @@ pub data Target {
 // The places in the trays to outline.
 pub fn Target.spans(self) -> List<Span> {
   var spans = @blocks.map(at => Span { from: at, to: at + block_length })
-  for at in @breaks + @losses { spans.push(around(at)) }
+  for at in @breaks + @losses { spans.push(break_span(at)) }
   if @rock is some(span) { spans.push(span) }
   spans
 }

@@ -2,7 +2,7 @@
 // example of what the tool in hand is for.
 import ../bench
 import ../logbook
-import ../rules/core { Core, gap_before, row_length, rows_per_tray, stretches, tray_of }
+import ../rules/core { Core, describe_position, gap_before, row_length, stretches }
 import ../rules/lengths { Span, meters }
 import ../rules/tools { Tool, break_near }
 import ./layout { x_of, y_of }
@@ -25,7 +25,7 @@ fn example_of(core: Core, tool: Tool) -> Int? {
       spans =
         stretches(core.rocks, Span { from: 0, to: core.rocks.size }).filter(it => it.1 == rock)
       (longest, _) = try spans.max_by(it => it.0.length())
-      (longest.from + longest.to) / 2
+      longest.middle()
     }
     :cause(cause) =>
       core.breaks.first_where(it => it.cause == cause and not core.gaps.has(it.at))?.at
@@ -62,7 +62,7 @@ fn row_span(at: Int) -> Span {
 }
 
 fn whereabouts(at: Size) -> Text {
-  place = "Tray {tray_of(at) + 1}, row {at / row_length % rows_per_tray + 1}, {at % row_length} cm"
+  place = describe_position(at)
   if logbook.log.column.run_index(at) is some(run) { "{place} · Run {run + 1}" } else { place }
 }
 

@@ -1,0 +1,77 @@
+// What's left to log, and where the marks differ from what's really in the core.
+import ./column { Column }
+import ./core { break_span, gap_before, stretches }
+import ./hole { Hole }
+import ./lengths { Span, meters }
+import ./rocks { Rock }
+
+// Each list has places in the trays, from the top down.
+pub data Chores { blocks: List<Span>, rock: List<Span>, breaks: List<Span>, gaps: List<Span> }
+
+// The stretches of core, each of one true rock, whose positions pass a test.
+fn core_where(hole: Hole, is_wanted: fn(Size) -> Bool) -> List<(Span, Rock)> {
+  wanted =
+    List.filled_by(hole.rocks.size, at => if is_wanted(at) { hole.core.rocks[at] } else { none })
+  stretches(wanted, Span { from: 0, to: wanted.size })
+}
+
+fn unjudged(hole: Hole) -> List<Size> {
+  hole.core.breaks
+    .map(it => it.at)
+    .filter(at => hole.core.needs_judging(at) and not hole.breaks.has(at))
+}
+
+pub fn chores_of(hole: Hole) -> Chores {
+  Chores {
+    blocks: hole.core.blocks.filter(it => not hole.blocks.has(it.at)).map(it => it.span()),
+    rock: core_where(hole, at => hole.rocks[at] is none).map(((span, _)) => span),
+    breaks: unjudged(hole).map(break_span),
+    gaps: hole.core.gaps.filter(at => not hole.losses.has(at)).map(at => gap_before(at)),
+  }
+}
+
+// A break that hasn't been judged isn't counted, so the rock looks sounder than it may be.
+pub fn caution(hole: Hole, column: Column) -> Text? {
+  count = unjudged(hole).count(at => column.run_index(at) is not none)
+  if count == 0 { return none }
+  "Draft: these figures leave out {count.with_noun("unjudged break", "unjudged breaks")}."
+}
+
+pub data Mistake { place: Span, advice: Text }
+
+// Nobody can put the boundary between two rocks closer than this by eye.
+const boundary_allowance = 3
+
+pub fn mistakes_in(hole: Hole) -> List<Mistake> {
+  var mistakes = List<Mistake>()
+  for block in hole.core.blocks {
+    if hole.blocks.get(block.at) is some(depth) and depth != block.depth {
+      mistakes.push(Mistake {
+        place: block.span(),
+        advice: "This block says {meters(block.depth)} m",
+      })
+    }
+  }
+
+  for (place, rock) in core_where(
+    hole,
+    at => hole.rocks[at] is some(named) and hole.core.rocks[at] != named,
+  ) {
+    if place.length() > boundary_allowance {
+      mistakes.push(Mistake { place, advice: "This is {rock.name}" })
+    }
+  }
+
+  for found in hole.core.breaks {
+    if hole.breaks.get(found.at) is some(cause) and cause != found.cause {
+      advice = "This is a {found.cause.label.lower_ascii()}"
+      mistakes.push(Mistake { place: break_span(found.at), advice })
+    }
+  }
+
+  for at in hole.losses.keys().filter(it => not hole.core.gaps.has(it)) {
+    mistakes.push(Mistake { place: break_span(at), advice: "No core is missing here" })
+  }
+
+  mistakes.sorted_by(mistake => mistake.place.from)
+}
