@@ -1,5 +1,6 @@
 import icons { Icon }
 import ./boreholes { BoreholeMenu }
+import ./exports { ExportMenu }
 import ./help { Help }
 import ./logbook
 
@@ -28,6 +29,7 @@ pub view Header() {
       >
         <Icon name={icons.redo_2}/>
       </button>
+      <ExportMenu/>
       <button class="ghost" on.click={@shows_help = true}>
         <Icon name={icons.book_open}/>"Guide"
       </button>
