@@ -6,14 +6,17 @@
 .definitions { position: absolute; width: 0; height: 0 }
 
 .small-dialog { width: 26rem }
-.mistake { flex-wrap: wrap; justify-content: space-between }
+.small-dialog form p { margin: 0 }
+.small-dialog .stack { --gap: 0.5rem }
+.mistake { flex-wrap: wrap; justify-content: space-between; width: 100% }
+.mistake small { color: var(--muted-foreground) }
 .guide { width: 30rem }
 .guide li + li { margin-top: 0.4rem }
 
 .app { max-width: 110rem; margin-inline: auto; padding: 0 1.25rem 2rem }
-.app > header { display: flex; flex-wrap: wrap; align-items: center; gap: 0.4rem; padding-block: 0.6rem }
+.app > header { display: flex; flex-wrap: wrap; align-items: center; gap: 0.4rem; padding-block: 0.6rem 0.8rem }
 .app .actions { display: flex; gap: 0.15rem; margin-left: auto }
-.borehole span { max-width: min(16rem, 42vw); overflow: hidden; text-overflow: ellipsis; white-space: nowrap }
+.borehole span { max-width: min(16rem, 36vw); overflow: hidden; text-overflow: ellipsis; white-space: nowrap }
 .app h1 { display: flex; align-items: center; gap: 0.5rem; margin: 0 0.75rem 0 0; font-size: 1.2rem }
 
 /* The log is as wide as it can be while all of it stays in the window. */
@@ -39,3 +42,26 @@
 
 #chart { display: block; width: 100%; font-family: var(--font-sans) }
 #chart .paper { fill: var(--card) }
+
+@media screen and (width < 77rem) {
+  .app > main { grid-template-columns: minmax(0, 1fr) 20rem }
+}
+
+@media screen and (width < 68rem) {
+  .app { padding-inline: 0.75rem }
+  .app > main { grid-template-columns: minmax(0, 1fr) }
+  .log { position: relative; top: 0; grid-area: auto; justify-self: center; width: min(100%, 34rem) }
+}
+
+@media screen and (width < 40rem) {
+  .app > header { gap: 0.3rem 0 }
+  .app h1 { width: 100% }
+  .app > header .ghost { padding-inline: 0.5rem }
+}
+
+/* A printed report has the log, and then the findings. */
+@media print {
+  .app > header, .bench, #links { display: none }
+  .app > main { display: block }
+  .log { position: static; width: 13.5cm; margin: 0 auto 1cm; break-inside: avoid }
+}

@@ -51,6 +51,7 @@ pub fn show(span: Span) {
   point_at(span.middle())
   @spotlight = span
   Window.scroll_into_view("tray")
+  Window.scroll_into_view("spotlight")
 }
 
 pub fn point_at(at: Size) { (@tray, @pointer) = (tray_of(at), at) }

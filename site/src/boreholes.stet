@@ -35,7 +35,9 @@ pub view BoreholeMenu() {
     <MenuItem on.click={@renaming = logbook.open_id}>"Rename…"</MenuItem>
     <MenuItem on.click={delete(logbook.open_id, logbook.name)}>"Delete…"</MenuItem>
   </Menu>
-  <button class="ghost" on.click={@is_drilling = true}><Icon name={icons.plus}/>"New hole"</button>
+  <button class="ghost" aria-label="New hole" on.click={@is_drilling = true}>
+    <Icon name={icons.plus}/><span class="wide-only">"New hole"</span>
+  </button>
   if @is_drilling { <NewHole on.close={@is_drilling = false}/> }
   if @renaming is some(id) { <Rename id={id} on.close={@renaming = none}/> }
 }

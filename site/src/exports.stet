@@ -56,8 +56,10 @@ fn download_chart() {
 }
 
 pub view ExportMenu() {
-  <Menu class="ghost" disabled={logbook.log.runs.is_empty()}>
-    view label() { <Icon name={icons.download}/>"Export" }
+  <Menu class="ghost" aria-label="Export" disabled={logbook.log.runs.is_empty()}>
+    view label() {
+      <Icon name={icons.download}/><span class="wide-only">"Export"</span>
+    }
     <MenuItem on.click={download_chart()}>"The log as a picture (SVG)"</MenuItem>
     <MenuItem on.click={Window.print()}>"Print a report"</MenuItem>
     <hr/>

@@ -29,5 +29,5 @@ h2 { margin: 0 0 0.5rem; font-size: 1rem }
   print-color-adjust: exact;
 }
 
-.aside { display: inline-block; min-width: 2.4rem }
+.aside { color: var(--muted-foreground); display: inline-block; min-width: 2.4rem }
 .grade { display: inline-block; width: 4.2rem; margin-left: 0.3rem; padding-left: 0.35rem; border-left: 4px solid; text-align: start }

@@ -67,13 +67,13 @@ fn row_of(number: Int, run: Figures) -> Row {
 
 view RunTable() {
   live columns = [
-    column("number", "Run"),
+    column("number", "Run", width: 60),
     column("top", "Depth, m"),
-    column("length", "Length"),
-    column("recovered", "Recovered"),
-    column("lost", "Lost"),
-    column("fractures", "Fractures"),
-    column("rqd", "RQD"),
+    column("length", "Length", width: 88),
+    column("recovered", "Recovered", width: 110),
+    column("lost", "Lost", width: 70),
+    column("fractures", "Fractures", width: 100),
+    column("rqd", "RQD", width: 142),
   ]
   live rows = List.filled_by(logbook.log.runs.size, i => row_of(i + 1, logbook.log.runs[i]))
   live table = data_table.table(@rows, row => "{row.number}", @columns, is_paged: false)
@@ -81,7 +81,6 @@ view RunTable() {
   <data_table.Table
     table={@table}
     label="Drilling runs"
-    cards={false}
     empty="Mark two depth blocks to get a run."
   >
     view cell(row, field) { <Cell row={row} field={field}/> }
@@ -108,6 +107,6 @@ view Cell(row: Row, field: Str) {
         {grade_of(row.rqd).label}
       </small>
     }
-    else => "{row.number}"
+    else => <span><span class="narrow-only">"Run "</span>"{row.number}"</span>
   }
 }

@@ -30,8 +30,8 @@ pub view Header() {
         <Icon name={icons.redo_2}/>
       </button>
       <ExportMenu/>
-      <button class="ghost" on.click={@shows_help = true}>
-        <Icon name={icons.book_open}/>"Guide"
+      <button class="ghost" aria-label="Guide" on.click={@shows_help = true}>
+        <Icon name={icons.book_open}/><span class="wide-only">"Guide"</span>
       </button>
     </div>
     if @shows_help { <Help on.close={@shows_help = false}/> }

@@ -27,3 +27,9 @@
 }
 
 .picture { width: 44px; height: 28px; stroke-width: 1.4 }
+
+@media (width < 77rem) {
+  .toolbar { column-gap: 0.4rem }
+  .group { min-width: 4.9rem }
+  .tool { min-width: 3.2rem; padding-inline: 0.2rem }
+}

@@ -2,3 +2,8 @@
 #tray { display: block; width: 100%; border-radius: 0.6rem; cursor: crosshair; touch-action: pan-y pinch-zoom; user-select: none }
 .aim { fill: #ffffff26; stroke: white; stroke-width: 2.5 }
 .spotlight { fill: none; stroke: #6fe0ff; stroke-width: 5; filter: drop-shadow(0 0 7px #6fe0ff) }
+
+@media (width < 48rem) {
+  .enlarged { overflow-x: auto }
+  .enlarged #tray { width: 54rem; touch-action: manipulation }
+}

@@ -8,7 +8,17 @@ import ./layout { by_row, core_height, place, position_at, units_per_cm }
 import ./marks { Marks }
 import ./scenery { Contents, EmptyTray }
 
+// A meter of core is small on a phone, so there it can be enlarged, and scrolled sideways.
 pub view Tray() {
+  var is_enlarged = false
+
+  <div class.enlarged={@is_enlarged}><Drawing/></div>
+  <button class="ghost small narrow-only" on.click={@is_enlarged = not @is_enlarged}>
+    if @is_enlarged { "Fit the tray, to drag along it" } else { "Enlarge the tray" }
+  </button>
+}
+
+view Drawing() {
   live rows = tray_span(bench.tray)
 
   // Only the pointer that began a drag can go on with it, so a resting palm marks nothing.
@@ -57,7 +67,9 @@ pub view Tray() {
     <EmptyTray/>
     <Contents core={logbook.hole.core} rows={@rows}/>
     <Marks hole={logbook.hole} column={logbook.log.column} rows={@rows}/>
-    if bench.spotlight is some(span) { <Outlines spans={[span]} rows={@rows} kind="spotlight"/> }
+    if bench.spotlight is some(span) {
+      <g id="spotlight"><Outlines spans={[span]} rows={@rows} kind="spotlight"/></g>
+    }
     <Outlines spans={bench.target.spans()} rows={@rows} kind="aim"/>
   </svg>
 }
