@@ -1,5 +1,5 @@
 import test_tabs { BrowserTab, becomes_true, css, open_tab, role }
-import ./hands { mark, pins }
+import ./hands { mark, pins, sweep }
 
 with test_tabs
 
@@ -91,4 +91,25 @@ fn saved_hole(bottom: Int) -> Text {
     "BOTTOM",
     "{bottom}",
   ) + `"rocks":[null,null],"core":{"rocks":["shale","shale"],"breaks":[],"blocks":[],"gaps":[]}}}`
+}
+
+test "the largest hole can be logged down to the greatest depth" {
+  set_time_limit(120s)
+  tab = open_tab("/")
+  tab.click("New hole")
+  tab.type(css("[type=number]"), "6")
+  tab.click("Drill it")
+  mark(tab, "Block", 3)
+  tab.type("Depth in meters", "0")
+  tab.click("Save")
+
+  tab.click("Tray 6")
+  tab.focus(css("#tray"))
+  for _ in 0..8 { tab.press("right") }
+  tab.press("enter")
+  tab.type("Depth in meters", "300")
+  tab.click("Save")
+  sweep(tab, "Natural", 0, 499)
+  sweep(tab, "Shale", 0, 499)
+  expect tab.has_text(css(".summary"), "0.00–300.00 m · 9% recovered")
 }

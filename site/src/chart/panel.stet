@@ -23,7 +23,12 @@ view Links(scale: Scale) {
     bench.show(logbook.hole.core.piece_at(at) else return)
   }
 
-  <svg id="links" viewBox="0 0 {width} {height}" aria-hidden="true" on.click={find_in_trays(event)}>
+  <svg
+    id="links"
+    viewBox="0 0 {width} {height}"
+    role="presentation"
+    on.click={find_in_trays(event)}
+  >
     if logbook.log.column.depths_of(tray_span(bench.tray)) is some(depths) {
       <rect
         class="open-tray"

@@ -1,5 +1,6 @@
 // All that the page reports about a hole.
 import ./column { Column }
+import ./core { row_length }
 import ./fractures { Fracture, fractures_of }
 import ./hole { Hole }
 import ./layers { Layer, layers_of }
@@ -23,6 +24,23 @@ pub fn log_of(hole: Hole) -> DepthLog {
   claim every i, run in result.runs {
     run.recovered == hole.core.recovered(marked[i], marked[i + 1])
       and run.recovered + run.lost == hole.blocks[marked[i + 1]] - hole.blocks[marked[i]]
+  }
+
+  // A run is charged with just the fractures at its own depths, and those were all marked as
+  // natural.
+  claim every run in result.runs {
+    run.fractures == result.fractures.count(it => run.depths.from <= it.depth < run.depths.to)
+  }
+
+  claim every fracture in result.fractures {
+    hole.breaks.get(fracture.at) is some(:natural | :stained) and fracture.at % row_length != 0
+  }
+
+  // No depth carries two rock types.
+  claim every a in result.layers {
+    every b in result.layers {
+      a.fill == b.fill or a.depths.to <= b.depths.from or b.depths.to <= a.depths.from
+    }
   }
 
   // However badly the drill and the crew broke the core, they can't make it look as if it has

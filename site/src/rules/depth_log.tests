@@ -49,3 +49,32 @@ test "a drill break changes nothing in the log" (causes: [Cause; 12]) {
 
   expect log_of(hole) == log_of(without)
 }
+
+// Several of these fit in the 30 cm that the first run has lost, and sometimes they ask for more.
+type SmallLoss = Int where 0 <= it <= 12
+
+// This lays the first run's pieces along a tape, one by one, as it would be done by hand.
+test "depths and RQD agree with a tape measure" (is_natural: [Bool; 8], asked: [SmallLoss; 8]) {
+  pieces: List<(Size, Int)> = [
+    (7, 33), (40, 6), (46, 6), (52, 8), (60, 40), (100, 5), (105, 25), (135, 27),
+  ]
+  var hole = small_hole()
+  hole.unmark_block(271)
+  for i, (at, _) in pieces {
+    hole.mark_break(at, if is_natural[i] { :natural } else { :drilling })
+    hole.mark_loss(at, :measured(asked[i]))
+  }
+
+  log = log_of(hole)
+  var depth = 1000, unplaced = 30, sticks: List<Int> = [0]
+  for i, (at, length) in pieces {
+    gap = min(unplaced, asked[i])
+    expect log.column.depth_of(at) == depth + gap
+    if gap > 0 or (is_natural[i] and at != 100) { sticks.push(0) }
+    sticks[sticks.size - 1] += length
+    depth += gap + length
+    unplaced -= gap
+  }
+
+  expect log.runs[0].sound == sticks.filter(length => length >= 10).sum()
+}

@@ -21,6 +21,7 @@ pub type Hole {
   pub readonly breaks: Map<Size, Cause>,
   pub readonly losses: Map<Size, Loss>,
 } where rocks.size == core.rocks.size
+  // allow(slow-guard): A hole has no more than a couple of dozen blocks.
   claim every upper, top in @blocks {
     every lower, bottom in @blocks {
       if upper < lower {
