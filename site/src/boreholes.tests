@@ -69,6 +69,15 @@ test "two tabs build on each other's marks, and neither can undo the other's" {
   expect pins(first) == [7, 6, 5] and pins(second) == [7, 6, 5]
 }
 
+test "a tab stays on its hole when another tab drills a new one" {
+  (first, second) = (open_tab("/"), open_tab("/"))
+  mark(first, "Natural", 48)
+  drill_hole(second, "Clinic")
+  first.click("Boreholes")
+  expect becomes_true(2s, () => first.count(role(:menuitemradio)) == 2)
+  expect first.texts(css(".borehole")) == ["Example: school borehole"]
+}
+
 test "a question about a loss goes if another tab takes away its run" {
   (first, second) = (open_tab("/"), open_tab("/"))
   mark(first, "Loss", 306)

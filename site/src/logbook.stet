@@ -52,6 +52,14 @@ fn example() -> Borehole {
   }
 }
 
+// A hole that was opened by default counts as chosen, so one from another tab can't take its place.
+task keep_open_hole {
+  run while not @is_loading
+  restart on @open_id
+
+  @chosen_id = @open_id
+}
+
 pub fn open(id: Str) {
   if id != @open_id { @history.clear() }
   @chosen_id = id
@@ -69,7 +77,6 @@ pub fn add(title: Str, kind: Ground, trays: TrayCount) {
 
 pub fn rename(id: Str, title: Str) {
   renamed = Borehole { ..(@boreholes.get(id) else return), name: title }
-  open(id)
   @saved.set(id, renamed)
 }
 
