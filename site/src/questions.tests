@@ -62,6 +62,7 @@ test "losses share what their run is missing, and can't be measured at more" {
   expect problem(tab) == "Give a whole number of centimeters up to 18, or leave it empty."
   tab.press("escape")
   mark(tab, "Loss", 420)
+  expect tab.has_text(css("dialog"), "Run 2 has 23 cm to account for.")
   answer(tab, "")
   expect tab.texts(css(".loss-tag")) == ["12 cm", "11 cm"]
 }
