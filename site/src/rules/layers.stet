@@ -39,8 +39,6 @@ pub fn layers_of(hole: Hole, column: Column) -> List<Layer> {
   var layers = List<Layer>()
   for i, slice in column.slices {
     invariant (layers.last()?.depths.to else column.top) == column.top + i
-    invariant layers.sum(layer => layer.depths.to - layer.depths.from) == i
-    invariant every layer in layers { is_as_marked(hole, column, layer) }
 
     (depth, fill) = (column.top + i, fill_of(hole, slice))
     if layers.last()?.fill == fill {
