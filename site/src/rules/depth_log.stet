@@ -19,6 +19,11 @@ pub fn log_of(hole: Hole) -> DepthLog {
   spec marked = hole.blocks.keys().sorted()
   claim result.runs.size == max(0, marked.size - 1)
 
+  // Whatever is proved of these three holds for the log too.
+  claim result.column == Column(hole)
+  claim result.fractures == fractures_of(hole, result.column)
+  claim result.layers == layers_of(hole, result.column)
+
   // What's reported as recovered is the rock between a run's blocks. With what's reported as lost,
   // it comes to exactly the difference between their depths.
   claim every i, run in result.runs {
