@@ -35,6 +35,9 @@ pub type Hole {
 pub Hole is Json
 
 pub fn Hole.new(take core: Core) -> Hole {
+  claim result.core == old core and every name in result.rocks { name is none }
+  claim result.blocks.is_empty() and result.breaks.is_empty() and result.losses.is_empty()
+
   rocks: List<Rock?> = List.filled(core.rocks.size, none)
   Hole { core, blocks: Map(), rocks, breaks: Map(), losses: Map() }
 }
@@ -52,6 +55,7 @@ pub fn Hole.mark_block(edit self, block: Block) {
     == every at, depth in old @blocks { leaves_room(@core, Block { at, depth }, block) }
   claim if fails { identical(self, old self) } else { @blocks.get(block.at) == block.depth }
   claim every at: Size { at == block.at or @blocks.get(at) == (old @blocks).get(at) }
+  claim identical(self, Hole { ..old self, blocks: @blocks })
 
   in_the_way = @blocks.filter((at, depth) => not leaves_room(@core, Block { at, depth }, block))
   if in_the_way.keys().min_by(at => (at - block.at).abs()) is some(nearest) {
@@ -79,17 +83,58 @@ pub fn Hole.name_rock(edit self, span: Span, rock: Rock?) {
 // Says what caused a break. It does nothing where there's no break to judge.
 pub fn Hole.mark_break(edit self, at: Size, cause: Cause) {
   claim if @core.needs_judging(at) { @breaks.get(at) == cause } else { identical(self, old self) }
+  claim every other: Size {
+    other == at or @breaks.get(other) == (old @breaks).get(other)
+  }
+
+  claim identical(self, Hole { ..old self, breaks: @breaks })
 
   if @core.needs_judging(at) { @breaks[at] = cause }
 }
 
-pub fn Hole.mark_loss(edit self, at: Size, loss: Loss) { @losses[at] = loss }
+pub fn Hole.mark_loss(edit self, at: Size, loss: Loss) {
+  claim @losses.get(at) == loss
+  claim every other: Size {
+    other == at or @losses.get(other) == (old @losses).get(other)
+  }
 
-pub fn Hole.unmark_block(edit self, at: Size) { @blocks.retain((other, _) => other != at) }
+  claim identical(self, Hole { ..old self, losses: @losses })
 
-pub fn Hole.unmark_break(edit self, at: Size) { @breaks.retain((other, _) => other != at) }
+  @losses[at] = loss
+}
 
-pub fn Hole.unmark_loss(edit self, at: Size) { @losses.retain((other, _) => other != at) }
+pub fn Hole.unmark_block(edit self, at: Size) {
+  claim not @blocks.has(at)
+  claim every other: Size {
+    other == at or @blocks.get(other) == (old @blocks).get(other)
+  }
+
+  claim identical(self, Hole { ..old self, blocks: @blocks })
+
+  @blocks.retain((other, _) => other != at)
+}
+
+pub fn Hole.unmark_break(edit self, at: Size) {
+  claim not @breaks.has(at)
+  claim every other: Size {
+    other == at or @breaks.get(other) == (old @breaks).get(other)
+  }
+
+  claim identical(self, Hole { ..old self, breaks: @breaks })
+
+  @breaks.retain((other, _) => other != at)
+}
+
+pub fn Hole.unmark_loss(edit self, at: Size) {
+  claim not @losses.has(at)
+  claim every other: Size {
+    other == at or @losses.get(other) == (old @losses).get(other)
+  }
+
+  claim identical(self, Hole { ..old self, losses: @losses })
+
+  @losses.retain((other, _) => other != at)
+}
 
 // Whether the break at a position counts as a fracture.
 pub fn Hole.is_fractured(self, at: Size) -> Bool { @breaks.get(at) is some(:natural | :stained) }

@@ -115,6 +115,38 @@ pub fn stops(core: Core, tool: Tool) -> List<Size> {
 
 // The block tool changes nothing by itself, since it has to ask for a depth.
 pub fn apply(edit hole: Hole, tool: Tool, target: Target) {
+  // A tool changes no mark but those in the target, which is what the page outlined.
+  claim hole.core == old hole.core
+  claim every at: Size {
+    hole.blocks.get(at)
+      == if tool == :eraser and target.blocks.has(at) { none } else { (old hole).blocks.get(at) }
+  }
+
+  claim every at: Size {
+    hole.breaks.get(at) == match tool {
+      :cause(cause) if target.breaks.has(at) and hole.core.needs_judging(at) => some(cause)
+      :eraser if target.breaks.has(at) => none
+      else => (old hole).breaks.get(at)
+    }
+  }
+
+  claim every at: Size {
+    hole.losses.get(at) == match tool {
+      :loss if target.losses.has(at) => some(:share)
+      :eraser if target.losses.has(at) => none
+      else => (old hole).losses.get(at)
+    }
+  }
+
+  claim every at, name in hole.rocks {
+    is_touched = target.rock is some(span) and span.has(at) and hole.core.has_rock(at)
+    name == match tool {
+      :rock(rock) if is_touched => some(rock)
+      :eraser if is_touched => none
+      else => (old hole).rocks[at]
+    }
+  }
+
   match tool {
     :block => {}
     :rock(rock) => if target.rock is some(span) { hole.name_rock(span, rock) }
