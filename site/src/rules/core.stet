@@ -74,6 +74,19 @@ pub fn Core.recovered(self, from: Size, to: Size) -> Size {
 
 pub fn Core.break_at(self, at: Int) -> Break? { @breaks.first_where(it => it.at == at) }
 
+pub fn Core.has_break(self, at: Int) -> Bool { @breaks.any(it => it.at == at) }
+
+// Whether everything lies within the trays, and is listed just once, from the top down. A block
+// begins where there's no rock, a break begins a piece, and a gap ends at a break.
+pub fn Core.is_well_laid(self) -> Bool {
+  @blocks.all(it => it.at + block_length <= @rocks.size and not @has_rock(it.at))
+    and @breaks.all(it => @has_rock(it.at) and (it.cause != :row_end or starts_row(it.at)))
+    and @gaps.all(at => @has_break(at))
+    and every i in 1..@blocks.size { @blocks[i - 1].at < @blocks[i].at }
+    and every i in 1..@breaks.size { @breaks[i - 1].at < @breaks[i].at }
+    and every i in 1..@gaps.size { @gaps[i - 1] < @gaps[i] }
+}
+
 // Whether there's a break here whose cause someone has to judge. There's nothing to judge where the
 // core was broken to fit a row, or was snapped off between two runs.
 pub fn Core.needs_judging(self, at: Int) -> Bool {

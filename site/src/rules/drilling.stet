@@ -15,9 +15,12 @@ const run_lengths = [150, 200, 250, 300]
 type Geology { rocks: List<Rock>, broken: List<Span> }
 
 type Crew { rng: Rng, geology: Geology, core: Core, depth: Int }
+  claim @core.is_well_laid()
 
 // The same seed always gives the same core.
 pub fn drill(ground: Ground, trays: TrayCount, seed: Int) -> Core {
+  claim result.is_well_laid()
+
   var rng = random.new(seed)
   geology = Geology {
     rocks: make_beds(edit rng, ground, trays * tray_length),
@@ -85,10 +88,10 @@ fn Crew.drill_run(edit self, length: Int) {
     can_lose_core = not has_lost_core and left > 45 and 12 <= @room_in_row() < row_length
     if can_lose_core and @is_in_broken_rock() and @rng.chance(0.2) {
       @core.rocks.grow_by(gap_length, none)
-      @core.gaps.push(@position())
       has_lost_core = true
       left -= @rng.between(12, 38)
       left -= @lay_piece(:stained, left)
+      @core.gaps.push(@core.breaks[@core.breaks.size - 1].at)
     } else {
       cause = @choose_cause()
       left -= @lay_piece(cause, left)
@@ -109,6 +112,8 @@ fn Crew.choose_cause(edit self) -> Cause {
 
 // Lays a piece that's no longer than `most`, and returns its length.
 fn Crew.lay_piece(edit self, cause: Cause, most: Int) -> Int {
+  require most > 0 and cause != :row_end
+
   @make_room(shortest_piece)
   at = @position()
   length = @choose_length(min(most, @room_in_row()))

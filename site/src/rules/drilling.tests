@@ -26,3 +26,17 @@ test "a core can be logged just as it is" (ground: Ground, trays: TrayCount, see
   expect log.layers.all(layer => layer.fill != :unnamed)
   expect core.gaps.all(at => log.column.missing_at(at) >= 12)
 }
+
+// This goes by where the rock lies, and not by the causes that the generator wrote down.
+test "a break can be judged unless it's the first in its row or its run" (
+  ground: Ground,
+  trays: TrayCount,
+  seed: Int,
+) {
+  core = drill(ground, trays, seed)
+  for found in core.breaks {
+    block = core.blocks.last_where(it => it.at < found.at) else panic("a block comes first")
+    start = max(block.at, found.at / 100 * 100)
+    expect core.needs_judging(found.at) == core.rocks[start..found.at].any(it => it is not none)
+  }
+}

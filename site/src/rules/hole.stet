@@ -21,6 +21,7 @@ pub type Hole {
   pub readonly breaks: Map<Size, Cause>,
   pub readonly losses: Map<Size, Loss>,
 } where rocks.size == core.rocks.size
+  claim @core.is_well_laid()
   // allow(slow-guard): A hole has no more than a couple of dozen blocks.
   claim every upper, top in @blocks {
     every lower, bottom in @blocks {
@@ -35,6 +36,7 @@ pub type Hole {
 pub Hole is Json
 
 pub fn Hole.new(take core: Core) -> Hole {
+  require core.is_well_laid()
   claim result.core == old core and every name in result.rocks { name is none }
   claim result.blocks.is_empty() and result.breaks.is_empty() and result.losses.is_empty()
 
