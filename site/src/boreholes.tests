@@ -94,12 +94,25 @@ test "a saved hole that breaks the rules is left alone, and isn't shown" {
   expect becomes_true(2s, () => tab.texts("Boreholes") == ["Tiny"])
 }
 
+// Working out this hole's run a centimeter at a time would hang the page, at every visit.
+test "a saved block that's far beyond the core doesn't stop the page from opening" {
+  tab = open_tab("/")
+  saved = saved_hole(bottom: 102).replace("[9,102]", "[9000000000000,102]")
+  tab.store_file("boreholes/1", saved.bytes)
+  tab.reload()
+  expect tab.is_visible("1 saved hole couldn't be read by this page.")
+  mark(tab, "Natural", 48)
+  expect pins(tab) == [7, 5, 6] and tab.stored_file("boreholes/1")?.text() == saved
+}
+
 // It has 2 cm of core, in a run from 100 cm to `bottom`.
 fn saved_hole(bottom: Int) -> Text {
-  `{"name":"Tiny","ground":"basin","hole":{"blocks":[[0,100],[2,BOTTOM]],"breaks":[],"losses":[],`.replace(
-    "BOTTOM",
-    "{bottom}",
-  ) + `"rocks":[null,null],"core":{"rocks":["shale","shale"],"breaks":[],"blocks":[],"gaps":[]}}}`
+  block = "null,null,null,null,null,null,null"
+  marks = `"blocks":[[0,100],[9,BOTTOM]],"rocks":[BLOCK,null,null,BLOCK],"breaks":[],"losses":[]`
+  core = `"rocks":[BLOCK,"shale","shale",BLOCK],"breaks":[],"gaps":[],`
+    + `"blocks":[{"at":0,"depth":100},{"at":9,"depth":102}]`
+  hole = "\{{marks},\"core\":\{{core}}}".replace("BLOCK", block).replace("BOTTOM", "{bottom}")
+  `{"name":"Tiny","ground":"basin","hole":HOLE}`.replace("HOLE", hole)
 }
 
 test "the largest hole can be logged down to the greatest depth" {

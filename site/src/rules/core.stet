@@ -76,6 +76,8 @@ pub fn Core.break_at(self, at: Int) -> Break? { @breaks.first_where(it => it.at 
 
 pub fn Core.has_break(self, at: Int) -> Bool { @breaks.any(it => it.at == at) }
 
+pub fn Core.has_block(self, at: Int) -> Bool { @blocks.any(it => it.at == at) }
+
 // Whether everything lies within the trays, and is listed just once, from the top down. A block
 // begins where there's no rock, a break begins a piece, and a gap ends at a break.
 pub fn Core.is_well_laid(self) -> Bool {

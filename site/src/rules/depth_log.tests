@@ -31,9 +31,9 @@ test "each grade begins at its own percentage" {
 }
 
 test "a run with no core has no rate of fracturing" {
-  var hole = Hole(Core { rocks: [], breaks: [], blocks: [], gaps: [] })
-  hole.mark_block(Block { at: 0, depth: 100 })
-  hole.mark_block(Block { at: 7, depth: 250 })
+  blocks: List<Block> = [Block { at: 0, depth: 100 }, Block { at: 7, depth: 250 }]
+  var hole = Hole(Core { rocks: List.filled(14, none), breaks: [], blocks, gaps: [] })
+  for block in blocks { hole.mark_block(block) }
   run = log_of(hole).runs[0]
   expect run.lost == 150 and run.recovery() == 0 and run.fractures_per_meter() is none
 }

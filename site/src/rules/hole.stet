@@ -1,7 +1,7 @@
 // A hole's core, and the marks that the technician has made on it. Only the functions here can
 // change the marks.
 import json { Json }
-import ./core { Block, Cause, Core }
+import ./core { Block, Cause, Core, block_length }
 import ./lengths { Depth, Span }
 import ./rocks { Rock }
 
@@ -22,6 +22,11 @@ pub type Hole {
   pub readonly losses: Map<Size, Loss>,
 } where rocks.size == core.rocks.size
   claim @core.is_well_laid()
+  // Each mark is on a thing of its own kind, and so lies within the core.
+  claim every at, _ in @blocks { @core.has_block(at) }
+  claim every at, name in @rocks { name is none or @core.has_rock(at) }
+  claim every at, _ in @breaks { @core.needs_judging(at) }
+  claim every at, _ in @losses { @core.has_break(at) }
   // allow(slow-guard): A hole has no more than a couple of dozen blocks.
   claim every upper, top in @blocks {
     every lower, bottom in @blocks {
@@ -30,10 +35,16 @@ pub type Hole {
       }
     }
   }
-  claim every at, _ in @breaks { @core.needs_judging(at) }
 
-// Reading a saved hole tests the claims above.
+// Reading a saved hole tests the claims above, in order. The last counts its way from block to
+// block, so it has to come after those that keep the blocks within the core.
 pub Hole is Json
+
+pub proof fn marks_lie_within_the_core(hole: Hole) {
+  claim every at, _ in hole.blocks { at + block_length <= hole.core.rocks.size }
+  claim every at, _ in hole.breaks { hole.core.rocks.get(at) is some(some(_)) }
+  claim every at, _ in hole.losses { hole.core.rocks.get(at) is some(some(_)) }
+}
 
 pub fn Hole.new(take core: Core) -> Hole {
   require core.is_well_laid()
@@ -53,6 +64,7 @@ fn leaves_room(core: Core, a: Block, b: Block) -> Bool {
 
 // Marks a block, or corrects the depth of one that's marked.
 pub fn Hole.mark_block(edit self, block: Block) {
+  require @core.has_block(block.at)
   claim succeeds
     == every at, depth in old @blocks { leaves_room(@core, Block { at, depth }, block) }
   claim if fails { identical(self, old self) } else { @blocks.get(block.at) == block.depth }
@@ -95,6 +107,7 @@ pub fn Hole.mark_break(edit self, at: Size, cause: Cause) {
 }
 
 pub fn Hole.mark_loss(edit self, at: Size, loss: Loss) {
+  require @core.has_break(at)
   claim @losses.get(at) == loss
   claim every other: Size {
     other == at or @losses.get(other) == (old @losses).get(other)

@@ -48,19 +48,29 @@ fn is_readable_with(part: Str, replacement: Str) -> Bool {
   json.try_decode<Hole>(saved.replace(part, replacement)) is not none
 }
 
-// The small core's trays end at 278, and it has no rock from 130 to 135.
-test is_readable_with {
-  `}],"gaps"`, `},{"at":272,"depth":1300}],"gaps"`   => false
-  `}],"gaps"`, `},{"at":271,"depth":1300}],"gaps"`   => false
-  `{"at":162,`, `{"at":130,"depth":1150},{"at":162,` => true
-  `{"at":162,`, `{"at":129,"depth":1150},{"at":162,` => false
-  `{"at":7,`, `{"at":8,`                             => true
-  `{"at":7,`, `{"at":6,`                             => false
-  `{"at":7,`, `{"at":41,`                            => false
-  `{"at":200,`, `{"at":201,`                         => false
-  `"gaps":[135]`, `"gaps":[40,135]`                  => true
-  `"gaps":[135]`, `"gaps":[135,40]`                  => false
-  `"gaps":[135]`, `"gaps":[135,135]`                 => false
-  `"gaps":[135]`, `"gaps":[136]`                     => false
-  `"gaps":[135]`, `"gaps":[300]`                     => false
+test "a saved core is refused if a block, a break or a gap is out of place" {
+  expect is_readable_with(`{"at":162,`, `{"at":130,"depth":1150},{"at":162,`)
+  expect not is_readable_with(`{"at":162,`, `{"at":129,"depth":1150},{"at":162,`)
+  expect not is_readable_with(`}],"gaps"`, `},{"at":271,"depth":1300}],"gaps"`)
+  expect not is_readable_with(`}],"gaps"`, `},{"at":272,"depth":1300}],"gaps"`)
+
+  expect is_readable_with(`{"at":7,`, `{"at":8,`)
+  expect not is_readable_with(`{"at":7,`, each(`{"at":6,`, `{"at":41,`))
+  expect not is_readable_with(`{"at":200,`, `{"at":201,`)
+
+  expect is_readable_with("[135]", "[40,135]")
+  expect not is_readable_with("[135]", each("[135,40]", "[135,135]", "[136]", "[300]"))
+}
+
+test "a saved hole is refused if a mark isn't on a thing of its own kind" {
+  expect is_readable_with("[271,1290]", "[271,1300]")
+  expect not is_readable_with("[271,1290]", each("[270,1290]", "[9000000000000,1290]"))
+
+  expect is_readable_with(`[135,"share"]`, `[40,"share"]`)
+  expect not is_readable_with(`[135,"share"]`, each(`[136,"share"]`, `[300,"share"]`))
+
+  expect is_readable_with(`[40,"natural"]`, `[40,"drilling"]`)
+  expect not is_readable_with(`[40,"natural"]`, each(`[100,"natural"]`, `[169,"natural"]`))
+
+  expect not is_readable_with(`]],"rocks":[null,`, `]],"rocks":["granite",`)
 }

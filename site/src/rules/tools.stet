@@ -90,6 +90,11 @@ fn marks_under(hole: Hole, sweep: Sweep) -> Target {
 }
 
 pub fn target_of(hole: Hole, tool: Tool, sweep: Sweep) -> Target {
+  // Wherever the pointer goes, it finds only what a hole can have a mark on.
+  claim every at in result.blocks { hole.core.has_block(at) }
+  claim every at in result.breaks { hole.core.needs_judging(at) }
+  claim every at in result.losses { hole.core.has_break(at) }
+
   // Blocks and losses are marked one at a time, where the pointer comes up.
   release = Sweep { start: sweep.end, end: sweep.end }
   core = hole.core
