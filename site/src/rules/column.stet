@@ -1,7 +1,8 @@
 // The whole hole, a centimeter at a time, from its first marked block to its last.
+import ./core { Core }
 import ./hole { Hole }
 import ./lengths { Depth, Span }
-import ./runs { Run, Slice, runs_of }
+import ./runs { Run, Slice, core_in, rock_between, runs_of }
 
 pub type Column {
   pub readonly top: Depth,
@@ -15,9 +16,50 @@ spec fn shows(top: Depth, slices: [Slice], run: Run) -> Bool {
   0 <= from <= to <= slices.size and slices[from..to] == run.slices
 }
 
+// No centimeter of core is at two depths, or above one that came out of the ground before it.
+pub spec fn is_in_order(slices: [Slice]) -> Bool {
+  every j in 0..slices.size {
+    every i in 0..j {
+      if slices[i] is :core(above) and slices[j] is :core(below) { above < below }
+    }
+  }
+}
+
+pub spec fn is_cut_from(core: Core, slices: [Slice]) -> Bool {
+  every slice in slices {
+    if slice is :core(at) { core.has_rock(at) }
+  }
+}
+
+proof fn rock_joins(core: Core, from: Size, middle: Size, to: Size) {
+  require from <= middle <= to
+  claim rock_between(core, from, to)
+    == rock_between(core, from, middle) + rock_between(core, middle, to)
+}
+
+proof fn rock_is_in_order(core: Core, from: Size, to: Size, slices: [Slice]) {
+  require core_in(slices) == rock_between(core, from, to)
+  claim is_in_order(slices)
+  claim is_cut_from(core, slices)
+}
+
 pub fn Column.new(hole: Hole) -> Column {
   claim result.runs == runs_of(hole)
   claim every run in result.runs { shows(result.top, result.slices, run) }
+
+  // It begins at the first marked block and ends at the last, and has all the rock between them,
+  // in order and just once. Without two blocks, it's empty.
+  spec marked = hole.blocks.keys().sorted()
+  claim if marked.size < 2 {
+    result.slices.is_empty()
+  } else {
+    (first, last) = (marked[0], marked[marked.size - 1])
+    result.top == hole.blocks[first]
+      and result.top + result.slices.size == hole.blocks[last]
+      and core_in(result.slices) == rock_between(hole.core, first, last)
+  }
+
+  claim is_in_order(result.slices) and is_cut_from(hole.core, result.slices)
 
   all_runs = runs_of(hole)
   top = all_runs.first()?.upper.depth else 0
@@ -25,17 +67,36 @@ pub fn Column.new(hole: Hole) -> Column {
   for done, next in all_runs {
     invariant top + slices.size == if done == 0 { top } else { all_runs[done - 1].lower.depth }
     invariant every run in all_runs[..done] { shows(top, slices, run) }
+    invariant marked.is_empty()
+      or core_in(slices) == rock_between(hole.core, marked[0], marked[done])
 
+    proof rock_joins(hole.core, marked[0], marked[done], marked[done + 1])
     slices.extend(next.slices)
+  }
+
+  prove if marked.size > 0 { is_in_order(slices) and is_cut_from(hole.core, slices) } by {
+    rock_is_in_order(hole.core, marked[0], marked[all_runs.size], slices)
   }
 
   Column { top, runs: all_runs, slices }
 }
 
-pub fn Column.depths(self) -> Span { Span { from: @top, to: @top + @slices.size } }
+pub fn Column.depths(self) -> Span {
+  claim result.from == @top and result.to == @top + @slices.size
+
+  Span { from: @top, to: @top + @slices.size }
+}
 
 // The depth of the core at a position. It has none until a block is marked on each side of it.
-pub fn Column.depth_of(self, at: Size) -> Int? { @top + try @slices.find(:core(at)) }
+pub fn Column.depth_of(self, at: Size) -> Int? {
+  claim if result is some(depth) {
+    @slices.get(depth - @top) == :core(at)
+  } else {
+    not @slices.has(:core(at))
+  }
+
+  @top + try @slices.find(:core(at))
+}
 
 // The depths from the first to the last of the core that's in a part of the trays.
 pub fn Column.depths_of(self, positions: Span) -> Span? {

@@ -20,6 +20,16 @@ test "core has no depth until there's a block on each side of it" {
   expect depths(hole, [7, 161, 169]) == [-1, -1, 1180]
 }
 
+test "a column goes from its first marked block to its last, whichever was marked first" {
+  var hole = Hole(small_core())
+  hole.mark_block(Block { at: 271, depth: 1290 })
+  expect Column(hole).slices.is_empty()
+  hole.mark_block(Block { at: 162, depth: 1180 })
+  expect Column(hole).depths() == Span { from: 1180, to: 1290 }
+  hole.mark_block(Block { at: 0, depth: 0 })
+  expect Column(hole).depths() == Span { from: 0, to: 1290 }
+}
+
 test "without the block between them, two runs are one" {
   var hole = small_hole()
   hole.unmark_block(162)

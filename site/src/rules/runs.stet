@@ -66,9 +66,9 @@ pub fn Run.room_for_loss(self, hole: Hole, at: Size) -> Size {
   room
 }
 
-spec fn core_in(slices: [Slice]) -> [Size] { slices.filter_map(slice => slice.core_position()) }
+pub spec fn core_in(slices: [Slice]) -> [Size] { slices.filter_map(slice => slice.core_position()) }
 
-spec fn rock_between(core: Core, from: Size, to: Size) -> [Int] {
+pub spec fn rock_between(core: Core, from: Size, to: Size) -> [Int] {
   range_list(from, to).filter(at => core.has_rock(at))
 }
 
