@@ -58,7 +58,11 @@ pub fn tray_span(tray: Int) -> Span {
 
 pub fn Core.tray_count(self) -> Int { @rocks.size.ceil_div(tray_length) }
 
-pub fn Core.has_rock(self, at: Int) -> Bool { 0 <= at < @rocks.size and @rocks[at] is not none }
+pub fn Core.has_rock(self, at: Int) -> Bool {
+  claim result == (@rocks.get(at) is some(some(_)))
+
+  0 <= at < @rocks.size and @rocks[at] is not none
+}
 
 // The length of rock between two positions, without the blocks and the empty places.
 pub fn Core.recovered(self, from: Size, to: Size) -> Size {

@@ -3,7 +3,7 @@ import ./column { Column }
 import ./core { row_length }
 import ./fractures { Fracture, fractures_of }
 import ./hole { Hole }
-import ./layers { Layer, layers_of }
+import ./layers { Layer, are_layers_of, layers_of }
 import ./quality { Figures, figures_of, sticks_of }
 import ./zones { Zone, zones_of }
 
@@ -22,7 +22,7 @@ pub fn log_of(hole: Hole) -> DepthLog {
   // Whatever is proved of these three holds for the log too.
   claim result.column == Column(hole)
   claim result.fractures == fractures_of(hole, result.column)
-  claim result.layers == layers_of(hole, result.column)
+  claim are_layers_of(hole, result.column, result.layers)
 
   // What's reported as recovered is the rock between a run's blocks. With what's reported as lost,
   // it comes to exactly the difference between their depths.

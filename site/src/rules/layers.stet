@@ -1,5 +1,5 @@
 // The column, divided into layers of one rock type each.
-import ./column { Column }
+import ./column { Column, is_cut_from }
 import ./hole { Hole }
 import ./lengths { Span }
 import ./rocks { Rock }
@@ -19,6 +19,9 @@ pub fn Fill.label(self) -> Str {
 }
 
 fn fill_of(hole: Hole, slice: Slice) -> Fill {
+  proved require if slice is :core(at) { at < hole.rocks.size }
+  claim never panics
+
   match slice {
     :core(at) => if hole.rocks[at] is some(rock) { :rock(rock) } else { :unnamed }
     :missing(_) => :missing
@@ -27,14 +30,8 @@ fn fill_of(hole: Hole, slice: Slice) -> Fill {
 }
 
 pub fn layers_of(hole: Hole, column: Column) -> List<Layer> {
-  // No depth is in two layers, so none has two rock types.
-  claim every lower in 0..result.size {
-    every upper in 0..lower { result[upper].depths.to <= result[lower].depths.from }
-  }
-
-  // The layers fill the column, and each has what was marked on the core at all of its depths.
-  claim result.sum(layer => layer.depths.to - layer.depths.from) == column.slices.size
-  claim every layer in result { is_as_marked(hole, column, layer) }
+  proved require is_cut_from(hole.core, column.slices)
+  claim are_layers_of(hole, column, result)
 
   var layers = List<Layer>()
   for i, slice in column.slices {
@@ -51,8 +48,50 @@ pub fn layers_of(hole: Hole, column: Column) -> List<Layer> {
   layers
 }
 
+// The layers fill the column, and each has what was marked on the core at all of its depths. No
+// depth is in two of them, and one only ends where the fill changes.
+pub spec fn are_layers_of(hole: Hole, column: Column, layers: [Layer]) -> Bool {
+  layers.sum(layer => layer.depths.to - layer.depths.from) == column.slices.size
+    and every i in 0..column.slices.size {
+      any layer in layers { layer.depths.from <= column.top + i < layer.depths.to }
+    }
+    and every layer in layers { is_as_marked(hole, column, layer) }
+    and every lower in 0..layers.size {
+      every upper in 0..lower { layers[upper].depths.to <= layers[lower].depths.from }
+    }
+    and every i in 1..layers.size { layers[i - 1].fill != layers[i].fill }
+}
+
 spec fn is_as_marked(hole: Hole, column: Column, layer: Layer) -> Bool {
   (from, to) = (layer.depths.from - column.top, layer.depths.to - column.top)
   0 <= from < to <= column.slices.size
-    and every i in from..to { fill_of(hole, column.slices[i]) == layer.fill }
+    and every i in from..to { describes(hole, layer.fill, column.slices[i]) }
+}
+
+// This mustn't call `fill_of`, or it would agree with a mistake there.
+spec fn describes(hole: Hole, fill: Fill, slice: Slice) -> Bool {
+  match fill {
+    :rock(rock) => slice is :core(at) and hole.rocks.get(at) == some(some(rock))
+    :unnamed => slice is :core(at) and hole.rocks.get(at) is some(none)
+    :missing => slice is :missing(_)
+    :unplaced => slice == :unplaced
+  }
+}
+
+// Wherever she named the rock, the depth of that core has her name for it, and no other.
+pub proof fn a_name_reaches_its_depth(
+  hole: Hole,
+  column: Column,
+  layers: [Layer],
+  depth: Int,
+  at: Size,
+  rock: Rock,
+) {
+  require are_layers_of(hole, column, layers)
+  require column.slices.get(depth - column.top) == :core(at)
+  require hole.rocks.get(at) == some(some(rock))
+  claim any layer in layers { layer.depths.from <= depth < layer.depths.to }
+  claim every layer in layers {
+    if layer.depths.from <= depth < layer.depths.to { layer.fill == :rock(rock) }
+  }
 }

@@ -19,3 +19,10 @@ test "a rock that's named across two others cuts both back, and runs on past a b
   hole.name_rock(Span { from: 152, to: 174 }, Rock.dolerite)
   expect described(hole)[2..5] == ["1153-1170 Granite", "1170-1185 Dolerite", "1185-1280 Gneiss"]
 }
+
+test "a layer has the name that was marked, even a wrong one, and never one that wasn't" {
+  var hole = logged_hole()
+  hole.name_rock(Span { from: 7, to: 8 }, none)
+  hole.name_rock(Span { from: 8, to: 9 }, Rock.shale)
+  expect described(hole)[..3] == ["1000-1001 Not named yet", "1001-1002 Shale", "1002-1123 Granite"]
+}

@@ -85,6 +85,10 @@ fn lay_out(core: Core, from: Size, to: Size, lost: Size, asked: Map<Size, Size>)
   for at in from..to {
     invariant core_in(slices) == rock_between(core, from, at)
 
+    // The prover can find these two by itself, but only after a long search.
+    invariant slices.count(slice => slice.is_core()) == core.recovered(from, at)
+    invariant slices.size + unplaced == core.recovered(from, at) + lost
+
     if not core.has_rock(at) { continue }
     missing = min(unplaced, asked.get(at) else 0)
     slices.grow_by(missing, :missing(at))
