@@ -9,6 +9,7 @@ pub type Column {
   pub readonly runs: List<Run>,
   pub readonly slices: List<Slice>,
 }
+  claim every run in @runs { shows(@top, @slices, run) }
 
 // Whether a column that starts at `top` has a run's slices at the run's own depths.
 spec fn shows(top: Depth, slices: [Slice], run: Run) -> Bool {
@@ -45,7 +46,6 @@ proof fn rock_is_in_order(core: Core, from: Size, to: Size, slices: [Slice]) {
 
 pub fn Column.new(hole: Hole) -> Column {
   claim result.runs == runs_of(hole)
-  claim every run in result.runs { shows(result.top, result.slices, run) }
 
   // It begins at the first marked block and ends at the last, and has all the rock between them,
   // in order and just once. Without two blocks, it's empty.

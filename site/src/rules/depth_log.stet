@@ -4,8 +4,8 @@ import ./core { row_length }
 import ./fractures { Fracture, fractures_of }
 import ./hole { Hole }
 import ./layers { Layer, are_layers_of, layers_of }
-import ./quality { Figures, figures_of, sticks_of }
-import ./zones { Zone, zones_of }
+import ./quality { Figures, figures_of, sound_between, sticks_measure_every_run, sticks_of }
+import ./zones { Zone, are_zones_of, zones_of }
 
 pub data DepthLog {
   column: Column,
@@ -24,11 +24,18 @@ pub fn log_of(hole: Hole) -> DepthLog {
   claim result.fractures == fractures_of(hole, result.column)
   claim are_layers_of(hole, result.column, result.layers)
 
+  // The zones go by those fractures, and by no other break.
+  claim are_zones_of(hole.core, result.fractures, result.zones)
+
   // What's reported as recovered is the rock between a run's blocks. With what's reported as lost,
   // it comes to exactly the difference between their depths.
   claim every i, run in result.runs {
     run.recovered == hole.core.recovered(marked[i], marked[i + 1])
       and run.recovered + run.lost == hole.blocks[marked[i + 1]] - hole.blocks[marked[i]]
+  }
+
+  claim every i, run in result.runs {
+    run.depths.from == hole.blocks[marked[i]] and run.depths.to == hole.blocks[marked[i + 1]]
   }
 
   // A run is charged with just the fractures at its own depths, and those were all marked as
@@ -40,6 +47,14 @@ pub fn log_of(hole: Hole) -> DepthLog {
   claim every fracture in result.fractures {
     hole.breaks.get(fracture.at) is some(:natural | :stained) and fracture.at % row_length != 0
   }
+
+  // RQD goes by those same fractures, and by no other break.
+  claim every run in result.runs {
+    run.sound == sound_between(result.column, result.fractures, run.depths.from, run.depths.to)
+  }
+
+  // Core that was lost is never called sound.
+  claim every run in result.runs { 0 <= run.sound <= run.recovered }
 
   // No depth carries two rock types.
   claim every a in result.layers {
@@ -58,6 +73,7 @@ pub fn log_of(hole: Hole) -> DepthLog {
   fractures = fractures_of(hole, column)
   prove fractures.is_empty() or hole.is_fractured(fractures[0].at)
   sticks = sticks_of(column, fractures)
+  proof sticks_measure_every_run(column, fractures, sticks)
   DepthLog {
     layers: layers_of(hole, column),
     runs: column.runs.map(run => figures_of(run, sticks, fractures)),

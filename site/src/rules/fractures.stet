@@ -7,6 +7,12 @@ import ./hole { Hole }
 // `at` is the fracture's position in the trays.
 pub data Fracture { at: Size, depth: Int, is_stained: Bool }
 
+pub spec fn are_top_down(fractures: [Fracture]) -> Bool {
+  every lower in 0..fractures.size {
+    every upper in 0..lower { fractures[upper].depth < fractures[lower].depth }
+  }
+}
+
 pub fn fractures_of(hole: Hole, column: Column) -> List<Fracture> {
   // Nothing that the drill did, or that was done to fit a row, counts.
   claim every fracture in result {
@@ -27,7 +33,10 @@ pub fn fractures_of(hole: Hole, column: Column) -> List<Fracture> {
     column.slices.get(fracture.depth - column.top) == :core(fracture.at)
   }
 
-  claim every i in 1..result.size { result[i - 1].depth < result[i].depth }
+  claim are_top_down(result)
+  claim every fracture in result {
+    fracture.is_stained == (hole.breaks.get(fracture.at) == :stained)
+  }
 
   var fractures = List<Fracture>()
   for i, slice in column.slices {

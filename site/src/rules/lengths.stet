@@ -19,6 +19,13 @@ pub fn Span.overlap(self, other: Span) -> Int {
 
 pub fn Span.middle(self) -> Int { (@from + @to) / 2 }
 
+// Whether each span ends by the time that the next begins.
+pub spec fn are_apart(spans: [Span]) -> Bool {
+  every lower in 0..spans.size {
+    every upper in 0..lower { spans[upper].to <= spans[lower].from }
+  }
+}
+
 type Meters = Decimal(2)
 
 pub fn meters(centimeters: Int) -> Text { "{Meters.units(centimeters)}" }

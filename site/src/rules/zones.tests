@@ -18,3 +18,12 @@ test "zones are ranked by their fractures, then by their stains, and then from t
   expect zone_positions([10, 12, 14, 40, 42, 44, 70, 72, 74, 100, 108, 116, 124], stained: [72])
     == [(100, 124), (70, 74), (10, 14), (40, 44)]
 }
+
+test "a zone's depths take in the core that was lost from it" {
+  found = [(120, 1113), (129, 1122), (135, 1153)].map(((at, depth)) => {
+    Fracture { at, depth, is_stained: at != 129 }
+  })
+
+  [zone] = zones_of(small_core(), found) else panic("there's one zone")
+  expect (zone.depths.from, zone.depths.to, zone.fractures, zone.stained) == (1113, 1153, 3, 2)
+}
