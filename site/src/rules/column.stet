@@ -2,7 +2,9 @@
 import ./core { Core }
 import ./hole { Hole }
 import ./lengths { Depth, Span }
-import ./runs { Run, Slice, core_in, rock_between, runs_of }
+import ./runs { Run, Slice, are_runs_of, core_in, rock_between, runs_of }
+
+part proofs/column
 
 pub type Column {
   pub readonly top: Depth,
@@ -10,6 +12,7 @@ pub type Column {
   pub readonly slices: List<Slice>,
 }
   claim every run in @runs { shows(@top, @slices, run) }
+  claim @slices == @runs.flat_map(run => run.slices)
 
 // Whether a column that starts at `top` has a run's slices at the run's own depths.
 spec fn shows(top: Depth, slices: [Slice], run: Run) -> Bool {
@@ -32,35 +35,23 @@ pub spec fn is_cut_from(core: Core, slices: [Slice]) -> Bool {
   }
 }
 
-proof fn rock_joins(core: Core, from: Size, middle: Size, to: Size) {
-  require from <= middle <= to
-  claim rock_between(core, from, to)
-    == rock_between(core, from, middle) + rock_between(core, middle, to)
-}
-
-proof fn rock_is_in_order(core: Core, from: Size, to: Size, slices: [Slice]) {
-  require core_in(slices) == rock_between(core, from, to)
-  claim is_in_order(slices)
-  claim is_cut_from(core, slices)
+// A hole's column begins at its first marked block and ends at its last, and has all the rock
+// between them, in order and just once. Without two blocks, it's empty.
+pub spec fn is_column_of(hole: Hole, column: Column) -> Bool {
+  if not are_runs_of(hole, column.runs) { return false }
+  marked = hole.blocks.keys().sorted()
+  if marked.size < 2 { return column.top == 0 and column.slices.is_empty() }
+  (first, last) = (marked[0], marked[marked.size - 1])
+  column.top == hole.blocks[first]
+    and column.top + column.slices.size == hole.blocks[last]
+    and core_in(column.slices) == rock_between(hole.core, first, last)
 }
 
 pub fn Column.new(hole: Hole) -> Column {
-  claim result.runs == runs_of(hole)
-
-  // It begins at the first marked block and ends at the last, and has all the rock between them,
-  // in order and just once. Without two blocks, it's empty.
-  spec marked = hole.blocks.keys().sorted()
-  claim if marked.size < 2 {
-    result.slices.is_empty()
-  } else {
-    (first, last) = (marked[0], marked[marked.size - 1])
-    result.top == hole.blocks[first]
-      and result.top + result.slices.size == hole.blocks[last]
-      and core_in(result.slices) == rock_between(hole.core, first, last)
-  }
-
+  claim is_column_of(hole, result)
   claim is_in_order(result.slices) and is_cut_from(hole.core, result.slices)
 
+  spec marked = hole.blocks.keys().sorted()
   all_runs = runs_of(hole)
   top = all_runs.first()?.upper.depth else 0
   var slices = List<Slice>()

@@ -1,5 +1,5 @@
 // All that the page reports about a hole.
-import ./column { Column }
+import ./column { Column, is_column_of }
 import ./core { row_length }
 import ./fractures { Fracture, fractures_of }
 import ./hole { Hole }
@@ -19,8 +19,7 @@ pub fn log_of(hole: Hole) -> DepthLog {
   spec marked = hole.blocks.keys().sorted()
   claim result.runs.size == max(0, marked.size - 1)
 
-  // Whatever is proved of these three holds for the log too.
-  claim result.column == Column(hole)
+  claim is_column_of(hole, result.column)
   claim result.fractures == fractures_of(hole, result.column)
   claim are_layers_of(hole, result.column, result.layers)
 

@@ -1,7 +1,9 @@
 // Drilling runs, which turn positions in the trays into depths.
 import ./core { Block, Core }
-import ./hole { Hole }
+import ./hole { Hole, Loss }
 import ./lengths { Span }
+import ./losses { asked_at, asked_lengths }
+import ./rocks { Rock }
 
 // What was found in one centimeter of the hole. It's the core at a position in the trays, or a loss
 // that was marked at one, or a loss that nobody has placed.
@@ -33,27 +35,6 @@ pub fn Run.lost(self) -> Size {
   @slices.count(slice => not slice.is_core())
 }
 
-// How much core each loss that's marked in a run asks for, given that the run has lost `lost`.
-fn asked_lengths(hole: Hole, positions: Span, lost: Size) -> Map<Size, Size> {
-  places = hole.losses.keys().filter(at => positions.has(at)).sorted()
-  var lengths = Map<Size, Size>(), spare = lost
-  for at in places {
-    if hole.losses[at] is :measured(length) {
-      lengths[at] = length
-      spare -= min(spare, length)
-    }
-  }
-
-  sharing = places.filter(at => hole.losses[at] == :share)
-  for done, at in sharing {
-    share = spare.ceil_div(sharing.size - done)
-    lengths[at] = share
-    spare -= share
-  }
-
-  lengths
-}
-
 // The most that can be missing at a position, given what's been measured elsewhere in its run.
 pub fn Run.room_for_loss(self, hole: Hole, at: Size) -> Size {
   var room = @lost()
@@ -72,24 +53,60 @@ pub spec fn rock_between(core: Core, from: Size, to: Size) -> [Int] {
   range_list(from, to).filter(at => core.has_rock(at))
 }
 
+spec fn copies(slice: Slice, count: Int) -> [Slice] { range_list(0, count).map(_ => slice) }
+
+// A run's slices as far as a position, and how much of its lost core is still to be placed there.
+spec fn hung_up_to(
+  rocks: [Rock?],
+  losses: Map<Size, Loss>,
+  positions: Span,
+  lost: Int,
+  end: Size,
+) -> ([Slice], Int) {
+  if end <= max(0, positions.from) { return ([], lost) }
+  at: Size = end - 1
+  (above, left) = hung_up_to(rocks, losses, positions, lost, at)
+  if rocks.get(at) is not some(some(_)) { return (above, left) }
+  missing = min(left, asked_at(losses, positions, lost, at))
+  (above + copies(:missing(at), missing) + [Slice.core(at)], left - missing)
+}
+
+spec fn laid_out(
+  rocks: [Rock?],
+  losses: Map<Size, Loss>,
+  from: Size,
+  to: Size,
+  lost: Int,
+) -> [Slice] {
+  opaque
+
+  (slices, left) = hung_up_to(rocks, losses, Span { from, to }, lost, to)
+  slices + copies(:unplaced, left)
+}
+
 // Hangs the core from the upper block, and opens it up at each loss. A loss gets no more than the
 // run has left to give, and whatever no loss asks for is taken to be at the bottom.
-fn lay_out(core: Core, from: Size, to: Size, lost: Size, asked: Map<Size, Size>) -> List<Slice> {
-  claim result.size == core.recovered(from, to) + lost
-  claim result.count(slice => slice.is_core()) == core.recovered(from, to)
+fn lay_out(hole: Hole, from: Size, to: Size, lost: Size) -> List<Slice> {
+  claim result.size == hole.core.recovered(from, to) + lost
+  claim result.count(slice => slice.is_core()) == hole.core.recovered(from, to)
 
   // Each centimeter of rock gets just one depth, in the order that it lies in the trays.
-  claim core_in(result) == rock_between(core, from, to)
+  claim core_in(result) == rock_between(hole.core, from, to)
+  claim result == laid_out(hole.core.rocks, hole.losses, from, to, lost)
 
+  asked = asked_lengths(hole.losses, Span { from, to }, lost)
   var slices = List<Slice>(), unplaced = lost
   for at in from..to {
-    invariant core_in(slices) == rock_between(core, from, at)
+    spec hung = hung_up_to(hole.core.rocks, hole.losses, Span { from, to }, lost, at)
+
+    invariant slices == hung.0 and unplaced == hung.1
+    invariant core_in(slices) == rock_between(hole.core, from, at)
 
     // The prover can find these two by itself, but only after a long search.
-    invariant slices.count(slice => slice.is_core()) == core.recovered(from, at)
-    invariant slices.size + unplaced == core.recovered(from, at) + lost
+    invariant slices.count(slice => slice.is_core()) == hole.core.recovered(from, at)
+    invariant slices.size + unplaced == hole.core.recovered(from, at) + lost
 
-    if not core.has_rock(at) { continue }
+    if not hole.core.has_rock(at) { continue }
     missing = min(unplaced, asked.get(at) else 0)
     slices.grow_by(missing, :missing(at))
     unplaced -= missing
@@ -107,8 +124,7 @@ fn run_between(hole: Hole, from: Size, to: Size) -> Run {
   upper = Block { at: from, depth: hole.blocks[from] }
   lower = Block { at: to, depth: hole.blocks[to] }
   lost = lower.depth - upper.depth - hole.core.recovered(from, to)
-  asked = asked_lengths(hole, Span { from, to }, lost)
-  Run { upper, lower, slices: lay_out(hole.core, from, to, lost, asked) }
+  Run { upper, lower, slices: lay_out(hole, from, to, lost) }
 }
 
 // A run has the depths that were marked on its blocks, and all of the rock that lies between them.
@@ -118,14 +134,25 @@ pub spec fn is_true_to(hole: Hole, run: Run) -> Bool {
     and hole.blocks.get(to) == run.lower.depth
     and run.recovered() == hole.core.recovered(from, to)
     and core_in(run.slices) == rock_between(hole.core, from, to)
+    and run.slices == laid_out(
+      hole.core.rocks,
+      hole.losses,
+      from,
+      to,
+      run.slices.size - hole.core.recovered(from, to),
+    )
 }
 
 // There's a run from each marked block to the next.
+pub spec fn are_runs_of(hole: Hole, runs: [Run]) -> Bool {
+  marked = hole.blocks.keys().sorted()
+  runs.size == max(0, marked.size - 1)
+    and every i, run in runs { run.upper.at == marked[i] and run.lower.at == marked[i + 1] }
+    and every run in runs { is_true_to(hole, run) }
+}
+
 pub fn runs_of(hole: Hole) -> List<Run> {
-  spec marked = hole.blocks.keys().sorted()
-  claim result.size == max(0, marked.size - 1)
-  claim every i, run in result { run.upper.at == marked[i] and run.lower.at == marked[i + 1] }
-  claim every run in result { is_true_to(hole, run) }
+  claim are_runs_of(hole, result)
 
   places = hole.blocks.keys().sorted()
   List.filled_by(max(0, places.size - 1), i => run_between(hole, places[i], places[i + 1]))
