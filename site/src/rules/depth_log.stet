@@ -1,11 +1,13 @@
 // All that the page reports about a hole.
-import ./column { Column, is_column_of }
+import ./column { Column, is_column_of, same_column }
 import ./core { row_length }
-import ./fractures { Fracture, fractures_of }
+import ./fractures {
+  Fracture, are_fractures_of, fractures_of, have_same_natural_marks, same_fractures,
+}
 import ./hole { Hole }
-import ./layers { Layer, are_layers_of, layers_of }
+import ./layers { Layer, are_layers_of, layers_of, same_layers }
 import ./quality { Figures, figures_of, sound_between, sticks_measure_every_run, sticks_of }
-import ./zones { Zone, are_zones_of, zones_of }
+import ./zones { Zone, are_zones_of, same_zones, zones_of }
 
 pub data DepthLog {
   column: Column,
@@ -20,7 +22,7 @@ pub fn log_of(hole: Hole) -> DepthLog {
   claim result.runs.size == max(0, marked.size - 1)
 
   claim is_column_of(hole, result.column)
-  claim result.fractures == fractures_of(hole, result.column)
+  claim are_fractures_of(hole, result.column, result.fractures)
   claim are_layers_of(hole, result.column, result.layers)
 
   // The zones go by those fractures, and by no other break.
@@ -79,5 +81,23 @@ pub fn log_of(hole: Hole) -> DepthLog {
     zones: zones_of(hole.core, fractures),
     fractures,
     column,
+  }
+}
+
+// Take two holes with the same rock in the same places, and the same marks on it but for the breaks
+// that don't count. However many more times the drill or the crew broke one of them, and whether or
+// not those breaks were marked, the two have the same log, with the same RQD and the same zones.
+pub proof fn other_breaks_change_nothing(a: Hole, b: Hole) {
+  require a.core.rocks == b.core.rocks and a.rocks == b.rocks
+  require identical(a.blocks, b.blocks) and identical(a.losses, b.losses)
+  require have_same_natural_marks(a, b)
+  claim if log_of(a) returns one and log_of(b) returns other { one == other }
+
+  if log_of(a) returns one and log_of(b) returns other {
+    same_column(a, b, one.column, other.column)
+    same_fractures(a, b, one.column, one.fractures, other.fractures)
+    same_zones(a.core, b.core, one.fractures, one.zones, other.zones)
+    same_layers(a, b, one.column, one.layers, other.layers)
+    prove every i in 0..one.runs.size { one.runs[i] == other.runs[i] }
   }
 }

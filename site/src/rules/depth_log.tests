@@ -1,6 +1,8 @@
-import ./core { Block, Cause, Core }
+import ./answers { logged_up_to }
+import ./core { Block, Break, Cause, Core }
 import ./lengths { Span }
 import ./quality { grade_of }
+import ./rocks { Rock }
 import ./samples { logged_hole, small_core, small_hole }
 
 test "the figures of the small hole" {
@@ -77,4 +79,57 @@ test "depths and RQD agree with a tape measure" (is_natural: [Bool; 8], asked: [
   }
 
   expect log.runs[0].sound == sticks.filter(length => length >= 10).sum()
+}
+
+// These lengths fall on both sides of the 10 cm of RQD and the 15 cm of a zone.
+type StickLength = Int where 1 <= it <= 24
+type Offset = Int where 0 <= it <= 92
+
+// A stick as it was in the ground, under a fracture. The drill breaks it after every `cut` cm.
+data Stick { length: StickLength, cut: StickLength, is_stained: Bool }
+
+// Lays one run from 10 m down, with its first block at `offset`, and breaks it to fit the rows.
+fn laid(sticks: [Stick], offset: Offset) -> Core {
+  var rocks: List<Rock?> = List.filled(offset + 7, none), breaks = List<Break>()
+  for stick in sticks {
+    // A fracture that began a row couldn't be told from the crew's own break.
+    if rocks.size % 100 == 0 { rocks.push(none) }
+    breaks.push(Break { at: rocks.size, cause: if stick.is_stained { :stained } else { :natural } })
+    rocks.push(Rock.shale)
+    for along in 1..stick.length {
+      at = rocks.size
+      if at % 100 == 0 {
+        breaks.push(Break { at, cause: :row_end })
+      } else if along % stick.cut == 0 {
+        breaks.push(Break { at, cause: :drilling })
+      }
+
+      rocks.push(Rock.shale)
+    }
+  }
+
+  lower = Block { at: rocks.size, depth: 1000 + sticks.sum(it => it.length) }
+  rocks.grow_by(7, none)
+  Core { rocks, breaks, blocks: [Block { at: offset, depth: 1000 }, lower], gaps: [] }
+}
+
+test "RQD and the zones are those of the ground, wherever the drill and the rows broke the core" (
+  sticks: [Stick; 30],
+  offset: Offset,
+) {
+  // Each zone is its fractures, its stains, its top and its bottom.
+  var zones = List<(Int, Int, Int, Int)>(), depth = 1000
+  for i, stick in sticks {
+    if i == 0 or sticks[i - 1].length > 15 { zones.push((0, 0, depth, depth)) }
+    (count, stains, top, _) = zones[zones.size - 1]
+    zones[zones.size - 1] = (count + 1, stains + Int(stick.is_stained), top, depth)
+    depth += stick.length
+  }
+
+  core = laid(sticks, offset)
+  log = log_of(logged_up_to(core, core.rocks.size))
+  expect log.runs[0].fractures == 30
+  expect log.runs[0].sound == sticks.filter(it => it.length >= 10).sum(it => it.length)
+  expect log.zones.map(it => (Int(it.fractures), Int(it.stained), it.depths.from, it.depths.to))
+    == zones.filter(it => it.0 >= 3).sorted_by(it => (-it.0, -it.1, it.2))
 }

@@ -5,6 +5,8 @@ import ./lengths { Span }
 import ./rocks { Rock }
 import ./runs { Slice }
 
+part proofs/layers
+
 pub type Fill = rock(Rock) | unnamed | missing | unplaced
 
 pub data Layer { depths: Span, fill: Fill }
@@ -59,7 +61,11 @@ pub spec fn are_layers_of(hole: Hole, column: Column, layers: [Layer]) -> Bool {
     and every lower in 0..layers.size {
       every upper in 0..lower { layers[upper].depths.to <= layers[lower].depths.from }
     }
-    and every i in 1..layers.size { layers[i - 1].fill != layers[i].fill }
+    and every i in 1..layers.size {
+      layers[i - 1].depths.to == layers[i].depths.from and layers[i - 1].fill != layers[i].fill
+    }
+    and (layers.first()?.depths.from else column.top) == column.top
+    and (layers.last()?.depths.to else column.top) == column.top + column.slices.size
 }
 
 spec fn is_as_marked(hole: Hole, column: Column, layer: Layer) -> Bool {

@@ -3,6 +3,8 @@ import ./core { Core }
 import ./fractures { Fracture, are_top_down }
 import ./lengths { Span, are_apart }
 
+part proofs/zones
+
 // A zone has at least this many fractures, with no more than this much core from one to the next.
 pub const least_fractures = 3
 pub const widest_spacing = 15
