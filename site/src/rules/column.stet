@@ -1,7 +1,7 @@
 // The whole hole, a centimeter at a time, from its first marked block to its last.
 import ./core { Core }
 import ./hole { Hole }
-import ./lengths { Depth, Span }
+import ./lengths { Depth, Span, max_depth }
 import ./runs { Run, Slice, are_runs_of, core_in, rock_between, runs_of }
 
 part proofs/column
@@ -12,6 +12,7 @@ pub type Column {
   pub readonly slices: List<Slice>,
 }
   claim every run in @runs { shows(@top, @slices, run) }
+  claim @top + @slices.size <= max_depth
   claim @slices == @runs.flat_map(run => run.slices)
 
 // Whether a column that starts at `top` has a run's slices at the run's own depths.

@@ -18,6 +18,10 @@ pub data DepthLog {
 }
 
 pub fn log_of(hole: Hole) -> DepthLog {
+  // Every hole has a log, so nothing below holds only because the code gave up.
+  claim never panics
+  claim terminates
+
   spec marked = hole.blocks.keys().sorted()
   claim result.runs.size == max(0, marked.size - 1)
 

@@ -9,11 +9,11 @@ pub type Depth = Int where 0 <= it <= max_depth
 // The centimeters from `from` up to `to`, which isn't included.
 pub data Span { from: Int, to: Int }
 
-pub fn Span.length(self) -> Int { @to - @from }
+pub inline fn Span.length(self) -> Int { @to - @from }
 
 pub fn Span.has(self, at: Int) -> Bool { @from <= at < @to }
 
-pub fn Span.overlap(self, other: Span) -> Int {
+pub inline fn Span.overlap(self, other: Span) -> Int {
   max(0, min(@to, other.to) - max(@from, other.from))
 }
 

@@ -41,7 +41,7 @@ pub fn asked_lengths(losses: Map<Size, Loss>, positions: Span, lost: Size) -> Ma
         == if places[..done].has(it) { measured_length(losses.get(it)) } else { 0 }
     }
 
-    if losses[at] is :measured(length) {
+    if losses.get(at) is some(:measured(length)) {
       lengths[at] = length
       spare -= min(spare, length)
     }

@@ -1,7 +1,7 @@
 // How much of each run was recovered, and how broken it is.
 import ./column { Column }
 import ./fractures { Fracture }
-import ./lengths { Span, are_apart }
+import ./lengths { Span, are_apart, max_depth }
 import ./runs { Run }
 
 part proofs/quality
@@ -117,6 +117,8 @@ pub data Figures { depths: Span, recovered: Size, lost: Size, sound: Int, fractu
   where recovered + lost == depths.length() > 0
 
 pub fn figures_of(run: Run, sticks: [Span], fractures: [Fracture]) -> Figures {
+  proved require every stick in sticks { 0 <= stick.from <= stick.to <= max_depth }
+  claim never panics
   claim result.depths == run.depths() and result.recovered == run.recovered()
   claim result.fractures == fractures.count(it => run.upper.depth <= it.depth < run.lower.depth)
   claim result.sound == long_overlap(sticks, run.upper.depth, run.lower.depth)

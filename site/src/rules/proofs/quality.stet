@@ -79,6 +79,10 @@ proof fn sound_core_was_recovered(column: Column, fractures: [Fracture], from: I
 
 pub proof fn sticks_measure_every_run(column: Column, fractures: [Fracture], sticks: [Span]) {
   require are_sticks_of(column, fractures, sticks)
+  claim every stick in sticks { 0 <= stick.from <= stick.to <= max_depth } by {
+    prove has_core(column, stick.to - 1)
+  }
+
   claim every run in column.runs {
     (from, to) = (run.upper.depth, run.lower.depth)
     sound = sound_between(column, fractures, from, to)
