@@ -1,3 +1,6 @@
+import json
+import ./drilling { drill }
+import ./rocks { Ground }
 import ./samples { logged_hole, small_core }
 
 fn drag(tool: Tool, start: Size, end: Size) -> Target {
@@ -35,4 +38,24 @@ test "the eraser takes one mark at a click, and all of them at a drag" {
   var hole = logged_hole()
   apply(edit hole, :eraser, drag(:eraser, 0, 499))
   expect hole == Hole(small_core())
+}
+
+// The pointer can go anywhere in a tray, even past the end of its core.
+type Position = Int where 0 <= it < 500
+
+// Reading tests every claim of Hole, and a hole that it refused would be someone's lost work.
+test "whatever the tools do to a hole, it's read back as it was saved" (
+  ground: Ground,
+  seed: Int,
+  strokes: [(Tool, Position, Position); 20],
+) {
+  core = drill(ground, 1, seed)
+  var hole = Hole(core)
+  for block in core.blocks { hole.mark_block(block) }
+  for (tool, start, end) in strokes {
+    target = target_of(hole, tool, Sweep { start, end })
+    apply(edit hole, tool, target)
+  }
+
+  expect json.try_decode<Hole>(json.encode(hole)) == hole
 }
