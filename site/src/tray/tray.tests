@@ -1,0 +1,53 @@
+// Where things are really drawn in the example's first tray. It has gneiss from 7, dolerite from
+// 136, granite from 246 and quartzite from 429, with a gap from 304 to 310.
+import test_tabs { BrowserTab, css, open_tab }
+import ../hands { mark }
+
+with test_tabs
+
+// The position of each element's middle, or of its left edge if `across` is 0.
+fn drawn_at(tab: BrowserTab, selector: Str, across: F64 = 0.5) -> List<Int> {
+  tray = tab.bounding_box(css("#tray"))
+  scale = 1120.0 / tray.width
+  tab.bounding_boxes(css("#tray {selector}")).map(box => {
+    along = ((box.x + box.width * across - tray.x) * scale - 60.0) / 10.0
+    row = ((box.y + box.height / 2.0 - tray.y) * scale - 26.0) / 104.0
+    (100.0 * row.floor() + along.round()).to_int_clamped(-999, 999)
+  })
+}
+
+test "the evidence for a break's cause is drawn at that break, on both of its sides" {
+  tab = open_tab("/")
+  expect drawn_at(tab, ".halo.wide") == [304, 310, 332, 332, 340, 340, 349, 349, 357, 357]
+
+  // A natural fracture slants, so it takes up more of its row than any square break does.
+  square = tab.bounding_boxes(css("#tray .face.drilling"))
+  slanting = tab.bounding_boxes(css("#tray .face.natural, #tray .face.stained"))
+  expect square.size == 14 and slanting.size == 22
+  expect slanting.all(face => square.all(other => face.width > 1.5 * other.width))
+}
+
+test "a rock that starts mid-piece starts where its name does" {
+  tab = open_tab("/")
+  quartzite = drawn_at(tab, `.piece [fill="url(#texture-3)"]`, across: 0.0)
+
+  // The contact slants, by about a centimeter each way.
+  expect quartzite == [428, 450, 469]
+  expect drawn_at(tab, `.ribbon [fill="#f6e9a6"]`, across: 0.0) == [429]
+  expect drawn_at(tab, `.ribbon [fill="#f6e9a6"]`, across: 1.0) == [497]
+}
+
+test "a pin is in its break's row, and shows what was marked there even if that's wrong" {
+  tab = open_tab("/")
+  mark(tab, "Stained", 146)
+  mark(tab, "Drill", 332)
+  expect drawn_at(tab, `.pin[fill="#ee7d1b"]`) == [146, 310, 340, 349, 357]
+  expect tab.is_visible("32.35 m · Granite · Drill break")
+}
+
+test "a depth's tag is under its block, and a loss's is under its gap" {
+  tab = open_tab("/")
+  expect drawn_at(tab, ".block rect", across: 0.0) == [0, 257]
+  expect drawn_at(tab, ".depth-tag rect", across: 0.0) == [0, 257]
+  expect drawn_at(tab, ".loss-tag path") == [307]
+}
