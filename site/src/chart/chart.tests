@@ -76,3 +76,11 @@ test "the chart shows the open tray and the pointer, and a click on it finds the
   expect tab.attribute(css(".spotlight"), "transform") == "translate(60 254)"
   expect tab.attribute(css(".spotlight"), "width") == "410"
 }
+
+test "lost core is crossed out, a rock has its own color, and the first zone stands out most" {
+  tab = open_tab("/")
+  expect drawn_depths(tab, ".layer path") == [(3190, 3213)]
+  expect drawn_depths(tab, `.zone-band[opacity="0.38"]`) == [(3213, 3266)]
+  colors = [0, 1, 2, 3].map(rock => tab.attribute(css("#symbol-{rock} rect"), "fill") else "")
+  expect colors == ["#f5b3ad", "#c9c0e3", "#93c7a4", "#f6e9a6"]
+}

@@ -43,3 +43,10 @@ expect meters(1205) == "12.05" and meters(30) == "0.30"
 expect read_meters("12.5") == 1250 and read_meters(" 12,05 m") == 1205 and read_meters("7") == 700
 expect read_meters(".25") == 25 and read_meters("300") == max_depth
 expect read_meters(each("", "m", "deep", "-1", "1.234", "300.01", "1.2.3")) is none
+
+test "every depth is shown exactly, and reads back as itself" {
+  for depth in 0..=max_depth {
+    expect meters(depth) == "{depth / 100}.{(depth % 100).zero_pad(2)}"
+    expect read_meters(meters(depth)) == depth
+  }
+}
