@@ -19,6 +19,19 @@ test "Shift and the arrows drag, and a key changes the tool" {
   expect tab.texts(css(".ribbon text"))[..2] == ["Granite", "Gneiss"]
 }
 
+test "each key picks up its own tool" {
+  tab = open_tab("/")
+  tab.focus(css("#tray"))
+  tools = [
+    ("b", "Block"), ("1", "Granite"), ("4", "Quartzite"), ("n", "Natural"), ("s", "Stained"),
+    ("d", "Drill"), ("l", "Loss"), ("e", "Erase"),
+  ]
+  for (key, tool) in tools {
+    tab.press(key)
+    expect tab.attribute(tool, "aria-pressed") == "true"
+  }
+}
+
 test "a drag by the keys is dropped when the mouse takes over" {
   tab = open_tab("/")
   tab.focus(css("#tray"))

@@ -75,3 +75,30 @@ test "a loss needs a run that has lost something" {
   mark(tab, "Loss", 1119)
   expect tab.is_visible("First mark the blocks on each side. They tell how much core is missing.")
 }
+
+test "a corrected block offers her depth, and says if another is too shallow to leave it room" {
+  tab = open_tab("/")
+  mark(tab, "Erase", 3)
+  mark(tab, "Block", 260)
+  answer(tab, "2.49")
+  mark(tab, "Block", 3)
+  answer(tab, "0")
+  expect problem(tab).ends_with("the one at 2.49 m, so that one is too shallow. Correct it first.")
+  tab.click("Cancel")
+
+  mark(tab, "Block", 260)
+  expect tab.value("Depth in meters") == "2.49"
+  answer(tab, "2.50")
+  mark(tab, "Block", 3)
+  answer(tab, "0.01")
+  expect problem(tab).ends_with("so its depth is at most 0.00 m.")
+}
+
+test "a loss can be measured at all that's missing, but not at less than nothing" {
+  tab = open_tab("/")
+  for _ in 0..2 { mark(tab, "Loss", 420) }
+  answer(tab, "-1")
+  expect problem(tab) == "Give a whole number of centimeters up to 23, or leave it empty."
+  answer(tab, "23")
+  expect tab.texts(css(".loss-tag")) == ["0 cm", "23 cm"]
+}

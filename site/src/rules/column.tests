@@ -56,6 +56,13 @@ test "a loss shrinks if a corrected block leaves less room for it" {
   expect Column(hole).missing_at(135) == 12
 }
 
+test "only what's measured elsewhere in its own run leaves a loss less room" {
+  var hole = small_hole()
+  for (at, length) in [(40, 4), (135, 9), (175, 7)] { hole.mark_loss(at, :measured(length)) }
+  hole.mark_loss(60, :share)
+  expect Column(hole).runs[0].room_for_loss(hole, 135) == 26
+}
+
 test "a depth leads back to the nearest core" {
   column = Column(small_hole())
   expect [0, 1093, 1160, 1285].map(depth => column.position_near(depth) else 0)
