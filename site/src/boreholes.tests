@@ -56,6 +56,37 @@ test "a hole can be renamed, and is deleted only once that's confirmed" {
   expect tab.texts(role(:menuitemradio)) == ["Example: school borehole"]
 }
 
+test "renaming a hole keeps its marks" {
+  tab = open_tab("/")
+  mark(tab, "Natural", 48)
+  for target in ["Boreholes", "Rename…"] { tab.click(target) }
+  tab.type("Name", "Clinic")
+  tab.click("Rename")
+  tab.reload()
+  expect tab.texts("Boreholes") == ["Clinic"] and pins(tab) == [7, 5, 6]
+}
+
+test "the example stays beside a first hole, and a deleted hole's undo can't overwrite it" {
+  tab = open_tab("/")
+  drill_hole(tab, "Market")
+  mark(tab, "Basalt", 10)
+  expect not tab.is_disabled("Undo")
+  tab.click("Boreholes")
+  expect tab.texts(role(:menuitemradio)) == ["Example: school borehole", "Market"]
+  for target in ["Delete…", "Delete"] { tab.click(target) }
+  expect tab.is_disabled("Undo") and pins(tab) == [6, 5, 7]
+}
+
+test "a question about a block goes if another tab deletes its hole" {
+  first = open_tab("/")
+  drill_hole(first, "Market")
+  mark(first, "Block", 3)
+  expect first.is_visible("Depth block")
+  second = open_tab("/")
+  for target in ["Boreholes", "Delete…", "Delete"] { second.click(target) }
+  expect becomes_true(2s, () => not first.is_visible("Depth block"))
+}
+
 test "two tabs build on each other's marks, and neither can undo the other's" {
   (first, second) = (open_tab("/"), open_tab("/"))
   mark(first, "Natural", 48)
