@@ -18,6 +18,8 @@ pub spec fn asked_at(losses: Map<Size, Loss>, positions: Span, lost: Int, at: Si
 }
 
 spec fn even_share(whole: Int, count: Int, rank: Int) -> Int {
+  opaque
+
   require count > 0
 
   whole / count + Int(rank < whole % count)
@@ -93,6 +95,9 @@ fn share_out(edit lengths: Map<Size, Size>, places: [Size], whole: Size) {
 
     proof next_share_is_even(whole, places.size, done)
     share = spare.ceil_div(places.size - done)
+
+    // Without this, the search gets lost in the division.
+    prove share == even_share(whole, places.size, done)
     lengths[at] = share
     spare -= share
   }
