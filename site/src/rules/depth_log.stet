@@ -99,9 +99,11 @@ pub proof fn other_breaks_change_nothing(a: Hole, b: Hole) {
 
   if log_of(a) returns one and log_of(b) returns other {
     same_column(a, b, one.column, other.column)
-    same_fractures(a, b, one.column, one.fractures, other.fractures)
-    same_zones(a.core, b.core, one.fractures, one.zones, other.zones)
     same_layers(a, b, one.column, one.layers, other.layers)
+    same_fractures(a, b, one.column, one.fractures, other.fractures)
+
+    // Those settle the zones, and each run's RQD.
+    same_zones(a.core, b.core, one.fractures, one.zones, other.zones)
     prove every i in 0..one.runs.size { one.runs[i] == other.runs[i] }
   }
 }

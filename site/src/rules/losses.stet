@@ -93,7 +93,6 @@ fn share_out(edit lengths: Map<Size, Size>, places: [Size], whole: Size) {
       lengths.get(places[rank]) is some(length) and length == even_share(whole, places.size, rank)
     }
 
-    proof next_share_is_even(whole, places.size, done)
     share = spare.ceil_div(places.size - done)
 
     // Without this, the search gets lost in the division.

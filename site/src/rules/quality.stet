@@ -92,13 +92,7 @@ pub fn sticks_of(column: Column, fractures: [Fracture]) -> List<Span> {
       stick.to == column.top + i or not is_joined(column, fractures, stick.to)
     }
 
-    invariant every stick in sticks { has_core(column, stick.to - 1) }
     invariant (sticks.last()?.to == column.top + i) == has_core(column, column.top + i - 1)
-    invariant every above in column.top..column.top + i {
-      if has_core(column, above) {
-        any stick in sticks { stick.from <= above < stick.to }
-      }
-    }
 
     depth = column.top + i
     if not slice.is_core() { continue }

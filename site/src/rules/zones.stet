@@ -82,10 +82,6 @@ fn clusters(core: Core, fractures: [Fracture]) -> List<Span> {
         and every j in it.from + 1..it.to { follows_closely(core, fractures, j) }
     }
 
-    invariant every j in 0..i {
-      any it in found { it.from <= j < it.to }
-    }
-
     if i > 0 and core.recovered(fractures[i - 1].at, fracture.at) <= widest_spacing {
       found[found.size - 1].to += 1
     } else {

@@ -21,5 +21,4 @@ pub proof fn same_column(a: Hole, b: Hole, one: Column, other: Column) {
   claim one == other
 
   prove every i in 0..one.runs.size { one.runs[i] == other.runs[i] }
-  prove one.runs == other.runs
 }

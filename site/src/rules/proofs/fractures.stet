@@ -5,9 +5,4 @@ pub proof fn same_fractures(a: Hole, b: Hole, column: Column, one: [Fracture], o
   require have_same_natural_marks(a, b)
   require are_fractures_of(a, column, one) and are_fractures_of(b, column, other)
   claim one == other
-
-  prove every fracture in one { other.has(fracture) }
-  prove every fracture in other { one.has(fracture) }
-
-  same_members_sorted(one, other, (upper, lower) => upper.depth < lower.depth)
 }

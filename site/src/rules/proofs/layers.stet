@@ -19,7 +19,6 @@ proof fn same_layer(a: Hole, b: Hole, column: Column, one: [Layer], other: [Laye
   prove describes(a, one[i].fill, column.slices[one[i].depths.from - column.top])
 
   if one[i].depths.to < other[i].depths.to {
-    prove i + 1 < one.size
     prove describes(a, one[i + 1].fill, column.slices[one[i].depths.to - column.top])
   }
 }

@@ -7,13 +7,6 @@ spec fn left_after(whole: Int, count: Int, done: Int) -> Int {
   whole / count * (count - done) + max(0, whole % count - done)
 }
 
-proof fn next_share_is_even(whole: Int, count: Int, done: Int) {
-  require whole >= 0 and 0 <= done < count
-  claim left_after(whole, count, done).ceil_div(count - done) == even_share(whole, count, done)
-  claim left_after(whole, count, done + 1)
-    == left_after(whole, count, done) - even_share(whole, count, done)
-}
-
 spec fn is_rising(places: [Size]) -> Bool {
   every j in 0..places.size {
     every i in 0..j { places[i] < places[j] }

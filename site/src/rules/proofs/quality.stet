@@ -21,8 +21,6 @@ proof fn sound_is_in_long_sticks(
       from = min(depth, stick.to - 10)
       prove is_whole(column, fractures, from, from + 10)
     }
-  } else {
-    prove not is_joined(column, fractures, depth) and not is_joined(column, fractures, depth + 1)
   }
 }
 
@@ -79,9 +77,7 @@ proof fn sound_core_was_recovered(column: Column, fractures: [Fracture], from: I
 
 pub proof fn sticks_measure_every_run(column: Column, fractures: [Fracture], sticks: [Span]) {
   require are_sticks_of(column, fractures, sticks)
-  claim every stick in sticks { 0 <= stick.from <= stick.to <= max_depth } by {
-    prove has_core(column, stick.to - 1)
-  }
+  claim every stick in sticks { 0 <= stick.from <= stick.to <= max_depth }
 
   claim every run in column.runs {
     (from, to) = (run.upper.depth, run.lower.depth)
