@@ -4,7 +4,7 @@ import ./core { row_length }
 import ./fractures {
   Fracture, are_fractures_of, fractures_of, have_same_natural_marks, same_fractures,
 }
-import ./hole { Hole }
+import ./hole { Hole, ends_are_never_marked }
 import ./layers { Layer, are_layers_of, layers_of, same_layers }
 import ./quality { Figures, figures_of, sound_between, sticks_measure_every_run, sticks_of }
 import ./zones { Zone, are_zones_of, same_zones, zones_of }
@@ -53,6 +53,13 @@ pub fn log_of(hole: Hole) -> DepthLog {
     hole.breaks.get(fracture.at) is some(:natural | :stained) and fracture.at % row_length != 0
   }
 
+  // However she marks them, the breaks at the ends of rows and runs are never fractures.
+  claim every fracture in result.fractures {
+    every found in hole.core.breaks {
+      if found.cause is :row_end | :run_end { found.at != fracture.at }
+    }
+  }
+
   // RQD goes by those same fractures, and by no other break.
   claim every run in result.runs {
     run.sound == sound_between(result.column, result.fractures, run.depths.from, run.depths.to)
@@ -77,6 +84,7 @@ pub fn log_of(hole: Hole) -> DepthLog {
   column = Column(hole)
   fractures = fractures_of(hole, column)
   prove fractures.is_empty() or hole.is_fractured(fractures[0].at)
+  proof ends_are_never_marked(hole)
   sticks = sticks_of(column, fractures)
   proof sticks_measure_every_run(column, fractures, sticks)
   DepthLog {

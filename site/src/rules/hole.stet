@@ -46,6 +46,12 @@ pub proof fn marks_lie_within_the_core(hole: Hole) {
   claim every at, _ in hole.losses { hole.core.rocks.get(at) is some(some(_)) }
 }
 
+pub proof fn ends_are_never_marked(hole: Hole) {
+  claim every found in hole.core.breaks {
+    if found.cause is :row_end | :run_end { not hole.breaks.has(found.at) }
+  }
+}
+
 pub fn Hole.new(take core: Core) -> Hole {
   require core.is_well_laid()
   claim result.core == old core and every name in result.rocks { name is none }
@@ -65,8 +71,15 @@ fn leaves_room(core: Core, a: Block, b: Block) -> Bool {
 // Marks a block, or corrects the depth of one that's marked.
 pub fn Hole.mark_block(edit self, block: Block) {
   require @core.has_block(block.at)
-  claim succeeds
-    == every at, depth in old @blocks { leaves_room(@core, Block { at, depth }, block) }
+  claim succeeds == every at, depth in old @blocks {
+    (if at < block.at {
+      depth < block.depth and depth + @core.recovered(at, block.at) <= block.depth
+    })
+      and (if block.at < at {
+        block.depth < depth and block.depth + @core.recovered(block.at, at) <= depth
+      })
+  }
+
   claim if fails { identical(self, old self) } else { @blocks.get(block.at) == block.depth }
   claim every at: Size { at == block.at or @blocks.get(at) == (old @blocks).get(at) }
   claim identical(self, Hole { ..old self, blocks: @blocks })
