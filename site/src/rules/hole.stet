@@ -72,12 +72,11 @@ fn leaves_room(core: Core, a: Block, b: Block) -> Bool {
 pub fn Hole.mark_block(edit self, block: Block) {
   require @core.has_block(block.at)
   claim succeeds == every at, depth in old @blocks {
-    (if at < block.at {
+    if at < block.at {
       depth < block.depth and depth + @core.recovered(at, block.at) <= block.depth
-    })
-      and (if block.at < at {
-        block.depth < depth and block.depth + @core.recovered(block.at, at) <= depth
-      })
+    } else if block.at < at {
+      block.depth < depth and block.depth + @core.recovered(block.at, at) <= depth
+    }
   }
 
   claim if fails { identical(self, old self) } else { @blocks.get(block.at) == block.depth }

@@ -71,6 +71,7 @@ spec fn hung_up_to(
   (above + copies(:missing(at), missing) + [Slice.core(at)], left - missing)
 }
 
+// All of a run's slices. This isn't given the breaks, so no break can move a depth.
 spec fn laid_out(
   rocks: [Rock?],
   losses: Map<Size, Loss>,
@@ -128,6 +129,7 @@ fn run_between(hole: Hole, from: Size, to: Size) -> Run {
 }
 
 // A run has the depths that were marked on its blocks, and all of the rock that lies between them.
+// Its lost core is where the losses were marked.
 pub spec fn is_true_to(hole: Hole, run: Run) -> Bool {
   (from, to) = (run.upper.at, run.lower.at)
   hole.blocks.get(from) == run.upper.depth
