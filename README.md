@@ -22,28 +22,39 @@ The page opens on an example with two runs left to log. **Next to log** leads th
 
 ## The rules
 
+The proofs go from a hole's marks to its log, which is `log_of` in site/src/rules/depth_log.stet. It's proved to give a log for every hole, with no panic.
+
 | Rule | What's proved | What's only tested |
 |-|-|-|
-| Breaks caused by drilling or by the end of a row never count as fractures. | The log's fractures are exactly the breaks in it that were marked natural or stained, each once, and none is at the end of a row or where the drill snapped off a run. A run counts just those at its depths. With no such marks, there's no fracture and no broken zone. | That the other breaks don't lower RQD or change a zone. |
-| Recovered and lost lengths add up exactly to each run's length. | They come to the difference between the depths on the run's blocks, and the recovered length is the rock that lies between those blocks. | How the lost length is divided among the places that were marked. |
-| No depth carries two rock types. | Each centimeter of rock in a run gets one depth, in tray order. The layers fill the column without overlapping, and each is the same all the way through. | That a layer has the name that was marked on its core. |
+| Breaks caused by drilling or by the end of a row never count as fractures. | The log's fractures are exactly the breaks in it that were marked natural or stained, each once, and none is at the end of a row or where the drill snapped off a run. Each run's count and RQD, and each zone's extent, counts and rank, follow from those fractures by the rules in the next section. Two holes that differ only in their other breaks have the same log. | Fractures per meter, the grades of RQD, and the totals at the top of the chart. That the generator says which breaks end a run, and that a break is drawn with the look of its cause. |
+| Recovered and lost lengths add up exactly to each run's length. | They come to the difference between the depths on the run's blocks, and the recovered length is the rock that lies between those blocks. The lost length is divided as the next section says. Recovery is 100% only if nothing was lost, and RQD never counts more core than was recovered. | Writing and reading meters, the length on a loss's tag, and the longest loss that can be typed. |
+| No depth carries two rock types. | The column begins at the first marked block and ends at the last. Each centimeter of rock between them gets one depth, in tray order. The layers fill the column without overlapping, and each has the name that was marked on its core, all the way through. | The label, color and pattern that are shown for a name. |
 
-It's also proved that a block's depth is refused exactly when it leaves too little room between that block and another, and that zones are listed with the most fractured first.
+The log goes by your marks, so a drill break that you call natural does count. **Check my marks** points it out.
 
-Nothing else is proved. Tests cover the percentages, where zones begin and end, the generator, the tools, undo, saving, two tabs at once, and what the page draws and exports.
+These are proved of the marks:
+
+- Making or erasing a mark changes no other, and a tool changes only what it was aimed at. Aiming it is only tested, apart from its finding real blocks and breaks.
+- A block's depth is refused exactly when it leaves too little room between that block and another.
+- Every mark lies within the core, on a thing of its own kind: a depth on a block, a name on rock, and a cause or a loss on a break. For depths and losses, that rests on a check at run time as each is marked.
+- A generated core has its blocks, breaks and gaps within it, and in order.
+
+A saved hole is checked at run time, as it's read, for the last three. One that fails is left in the browser, and the page says that it couldn't be read.
+
+Nothing outside site/src/rules is proved. Tests cover the pointer and the keys, undo, saving, two tabs at once, what's left to log, and what the page draws and exports.
 
 ## Where the brief was silent
 
 - Lengths are whole centimeters, and depths go to 300 m. Percentages are rounded down.
 - A run can't recover more than its length. Real runs sometimes do, by picking up a stub that the last one left. Here that depth is refused, and the page says what would fit.
 - A break at the end of a row or a run can't be marked as natural. A break that hasn't been judged doesn't count either, and the log is called a draft while it has one.
-- Lost core is at the bottom of its run until it's placed. Unmeasured losses share it evenly, and a measured one shrinks if a corrected block leaves less room.
+- Lost core is at the bottom of its run until it's placed. Unmeasured losses share what isn't measured evenly, with the odd centimeters going to the upper ones. If a corrected block leaves less room, measured losses shrink, from the deepest up.
 - RQD is the share of a run in sticks of 10 cm or more. Only a fracture, a loss or an end of the log ends a stick, so one can carry on past a block. Fractures per meter go by the recovered length.
-- A broken zone is three or more fractures with at most 15 cm of core from one to the next. Zones rank by their fractures, and then by stains. Those thresholds are this page's own, and a zone is no promise of water.
+- A broken zone is three or more fractures with at most 15 cm of core from one to the next. Zones rank by their fractures, then by stains, and then from the top down. Those thresholds are this page's own, and a zone is no promise of water.
 - Undo lasts until another hole is opened, the page is reloaded, or another tab saves. Deleting the last hole brings back the example.
 
 ## The code
 
-In site/src, rules/ has all that's proved, with no vars or views. Read core, hole, runs and depth_log first. logbook.stet has what's saved, and bench.stet the tool and the drag. tray/ and chart/ draw the two pictures.
+In site/src, rules/ has all that's proved, with no vars or views. Read core, hole, runs and depth_log first. The lemmas in rules/proofs can be skipped. logbook.stet has what's saved, and bench.stet the tool and the drag. tray/ and chart/ draw the two pictures.
 
 It uses Stet's look, data_table, undo, dialog, menus, tabs, toasts, tooltips, shortcuts and icons. Two parts that might fit were left out. extra/zoomable pans by dragging, and here a drag marks the core. extra/panes fills a fixed frame, while this page scrolls and sizes the log by the window's height.
