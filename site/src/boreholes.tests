@@ -77,6 +77,13 @@ test "the example stays beside a first hole, and a deleted hole's undo can't ove
   expect tab.is_disabled("Undo") and pins(tab) == [6, 5, 7]
 }
 
+test "deleting the last hole brings back the example, as it first was" {
+  tab = open_tab("/")
+  mark(tab, "Natural", 48)
+  for target in ["Boreholes", "Delete…", "Delete"] { tab.click(target) }
+  expect pins(tab) == [6, 5, 7] and tab.is_disabled("Undo")
+}
+
 test "a question about a block goes if another tab deletes its hole" {
   first = open_tab("/")
   drill_hole(first, "Market")
