@@ -39,7 +39,7 @@ These are proved of the marks:
 - Every mark lies within the core, on a thing of its own kind: a depth on a block, a name on rock, and a cause or a loss on a break. For depths and losses, that rests on a check at run time as each is marked.
 - A generated core has its blocks, breaks and gaps within it, and in order.
 
-A saved hole is checked at run time, as it's read, for the last three. One that fails is left in the browser, and the page says that it couldn't be read.
+A saved hole is checked at run time, as it's read: its core has to be in order, its marks in place, and its blocks far enough apart. One that fails is left in the browser, and the page says that it couldn't be read.
 
 Nothing outside site/src/rules is proved. Tests cover the pointer and the keys, undo, saving, two tabs at once, what's left to log, and what the page draws and exports.
 
