@@ -27,6 +27,12 @@ pub fn sweep(tab: BrowserTab, tool: Str, from: Int, to: Int) {
 
 pub fn mark(tab: BrowserTab, tool: Str, at: Int) { sweep(tab, tool, at, at) }
 
+pub fn tap(tab: BrowserTab, at: Int) {
+  (x, y) = spot(at)
+  tab.finger_down(css("#tray"), x, y)
+  tab.finger_up()
+}
+
 // How many of the open tray's breaks are marked as natural, as stained and as the drill's.
 pub fn pins(tab: BrowserTab) -> List<Int> {
   ["natural", "stained", "drilling"].map(cause => tab.count(css("#tray .break.{cause}")))

@@ -1,5 +1,5 @@
-import test_tabs { BrowserTab, css, open_tab }
-import ./hands { mark, spot }
+import test_tabs { BrowserTab, css, open_blank_tab, open_tab }
+import ./hands { mark, tap }
 
 with test_tabs
 
@@ -9,6 +9,14 @@ fn answer(tab: BrowserTab, text: Str) {
 }
 
 fn problem(tab: BrowserTab) -> Text { tab.texts(css("dialog .alert")).join("") }
+
+fn open_phone() -> BrowserTab {
+  tab = open_blank_tab()
+  tab.add_touch_screen()
+  tab.resize(390, 800)
+  tab.visit("/")
+  tab
+}
 
 test "a block offers what's written on it, and marking it gives the core above it depths" {
   tab = open_tab("/")
@@ -23,14 +31,19 @@ test "a block offers what's written on it, and marking it gives the core above i
 test "a tap opens a block's question, and Cancel leaves it as it was" {
   tab = open_tab("/")
   tab.click("Block")
-  (x, y) = spot(3)
-  tab.finger_down(css("#tray"), x, y)
-  tab.finger_up()
+  tap(tab, 3)
   tab.type("Depth in meters", "28")
   tab.click("Cancel")
   expect tab.texts(css(".depth-tag")) == ["29.00 m", "31.50 m"]
   mark(tab, "Block", 3)
   expect tab.value("Depth in meters") == "29.00"
+}
+
+test "on a phone, a tap on a block doesn't press the button that opens under the finger" {
+  tab = open_phone()
+  for target in ["Block", "Tray 3"] { tab.click(target) }
+  tap(tab, 1274)
+  expect tab.texts(css(".depth-tag")) == ["39.50 m"] and tab.is_visible("Depth block")
 }
 
 test "an impossible depth is refused, with the nearest that would do" {
