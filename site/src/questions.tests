@@ -1,5 +1,5 @@
 import test_tabs { BrowserTab, css, open_blank_tab, open_tab }
-import ./hands { mark, tap }
+import ./hands { mark, spot, tap }
 
 with test_tabs
 
@@ -44,6 +44,32 @@ test "on a phone, a tap on a block doesn't press the button that opens under the
   for target in ["Block", "Tray 3"] { tab.click(target) }
   tap(tab, 1274)
   expect tab.texts(css(".depth-tag")) == ["39.50 m"] and tab.is_visible("Depth block")
+}
+
+// A stray press anywhere but in the field would take the focus from it.
+fn is_waiting_for_an_answer(tab: BrowserTab) -> Bool {
+  tab.count(css("dialog input:focus")) == 1 and tab.count(css("[aria-label=Undo]:disabled")) == 1
+}
+
+test "wherever a tap opens a question, the question is left waiting for its answer" {
+  set_time_limit(120s)
+  tab = open_phone()
+  for (tool, at) in [("Block", 3), ("Block", 260), ("Loss", 306)] {
+    tab.click(tool)
+    for height in [560, 680, 800] {
+      tab.resize(390, height)
+      tap(tab, at)
+      expect is_waiting_for_an_answer(tab)
+      tab.press("escape")
+    }
+  }
+
+  // The finger can also land on something that its own touch takes away, as it does this outline.
+  for target in ["Enlarge the tray", css(".zone:first-child")] { tab.click(target) }
+  (x, y) = spot(311)
+  tab.finger_down(css("#tray"), x, y - 31.0)
+  tab.finger_up()
+  expect is_waiting_for_an_answer(tab)
 }
 
 test "an impossible depth is refused, with the nearest that would do" {
