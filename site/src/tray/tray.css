@@ -3,6 +3,9 @@
 .aim { fill: #ffffff26; stroke: white; stroke-width: 2.5 }
 .spotlight { fill: none; stroke: #6fe0ff; stroke-width: 5; filter: drop-shadow(0 0 7px #6fe0ff) }
 
+/* Outlines come and go under a finger, and the tray wouldn't hear the end of a touch on one that had gone. */
+.aim, .spotlight { pointer-events: none }
+
 @media (width < 48rem) {
   .enlarged { overflow-x: auto }
   .enlarged #tray { width: 54rem; touch-action: manipulation }

@@ -63,6 +63,8 @@ view Drawing() {
     on.pointerup={release(event, is_canceled: false)}
     on.pointercancel={release(event, is_canceled: true)}
     on.pointerleave={if not event.touch and not bench.is_dragging { bench.look_away() }}
+    // A tap would otherwise end with a click, on the question that it has just opened.
+    on.touchend={event.prevent_default()}
   >
     <EmptyTray/>
     <Contents core={logbook.hole.core} rows={@rows}/>
