@@ -54,3 +54,12 @@ test "the check finds each kind of mistake, and leads to it" {
   tab.click(css(".mistake:nth-of-type(2)"))
   expect tab.is_visible("Tray 1, row 1, 48 cm · Run 1") and tab.count(css(".spotlight")) == 1
 }
+
+test "the check finds a gap that was given the wrong length" {
+  tab = open_tab("/")
+  mark(tab, "Loss", 306)
+  tab.type("Length in centimeters", "2")
+  tab.click("Save")
+  tab.click("Check my marks")
+  expect tab.texts(css(".mistake span")) == ["About 23 cm is missing here, not 2"]
+}
