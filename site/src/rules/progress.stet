@@ -1,6 +1,6 @@
 // What's left to log, and where the marks differ from what's really in the core.
 import ./column { Column }
-import ./core { break_span, gap_before, stretches }
+import ./core { Core, break_span, gap_before, stretches }
 import ./hole { Hole }
 import ./lengths { Span, meters }
 import ./rocks { Rock }
@@ -42,6 +42,16 @@ pub data Mistake { place: Span, advice: Text }
 // Nobody can put the boundary between two rocks closer than this by eye.
 const boundary_allowance = 3
 
+// The bit can grind away this much at the end of a run, which is lost but isn't in its gap.
+const loss_allowance = 3
+
+// What was lost from the run that a position is in, by the drillers' own depths.
+fn lost_around(core: Core, at: Size) -> Int? {
+  upper = try core.blocks.last_where(it => it.at < at)
+  lower = try core.blocks.first_where(it => it.at > at)
+  lower.depth - upper.depth - core.recovered(upper.at, lower.at)
+}
+
 pub fn mistakes_in(hole: Hole) -> List<Mistake> {
   var mistakes = List<Mistake>()
   for block in hole.core.blocks {
@@ -71,6 +81,16 @@ pub fn mistakes_in(hole: Hole) -> List<Mistake> {
 
   for at in hole.losses.keys().filter(it => not hole.core.gaps.has(it)) {
     mistakes.push(Mistake { place: break_span(at), advice: "No core is missing here" })
+  }
+
+  // A generated run has no more than one gap.
+  for at in hole.core.gaps {
+    if hole.losses.get(at) is some(:measured(length))
+        and lost_around(hole.core, at) is some(lost)
+        and (length - lost).abs() > loss_allowance {
+      advice = "About {lost} cm is missing here, not {length}"
+      mistakes.push(Mistake { place: gap_before(at), advice })
+    }
   }
 
   mistakes.sorted_by(mistake => mistake.place.from)
