@@ -63,3 +63,10 @@ test "the check finds a gap that was given the wrong length" {
   tab.click("Check my marks")
   expect tab.texts(css(".mistake span")) == ["About 23 cm is missing here, not 2"]
 }
+
+test "the check finds a sliver of the wrong rock in the middle of a layer" {
+  tab = open_tab("/")
+  sweep(tab, "Granite", 20, 22)
+  tab.click("Check my marks")
+  expect tab.texts(css(".mistake span")) == ["This is gneiss"]
+}
