@@ -1,6 +1,7 @@
 import ./answers { logged_up_to }
 import ./depth_log { log_of }
 import ./drilling { drill }
+import ./lengths { Span }
 import ./rocks { Ground }
 
 // The generator's gaps are under 40 cm.
@@ -30,6 +31,45 @@ test "if the check passes a gap's length, no fracture is over 3 cm from its dept
     for right in [lost, lost - 3] {
       hole.mark_loss(at, :measured(right))
       expect mistakes_in(hole).is_empty()
+    }
+  }
+}
+
+type Position = Int where 0 <= it < 500
+type Slip = Int where 1 <= it <= 5
+type Choice = Int where 0 <= it < 4
+
+test "if the check passes a rock's name, that rock is really within 3 cm of its depth" (
+  ground: Ground,
+  seed: Int,
+  from: Position,
+  length: Slip,
+  choice: Choice,
+) {
+  core = drill(ground, 1, seed)
+  var hole = logged_up_to(core, core.rocks.size)
+  true_layers = log_of(hole).layers
+  hole.name_rock(Span { from, to: from + length }, ground.rocks[choice])
+  if mistakes_in(hole).is_empty() {
+    for layer in log_of(hole).layers {
+      expect true_layers.any(it => {
+        it.fill == layer.fill
+          and it.depths.from - 3 <= layer.depths.from
+          and layer.depths.to <= it.depths.to + 3
+      })
+    }
+  }
+}
+
+test "a boundary can be 3 cm out either way, but no more" (ground: Ground, seed: Int, slip: Slip) {
+  core = drill(ground, 1, seed)
+  for at in 5..core.rocks.size - 5 {
+    (above, below) = (core.rocks[at - 1], core.rocks[at])
+    if above == below or core.recovered(at - 5, at + 5) < 10 { continue }
+    for (from, rock) in [(at, above), (at - slip, below)] {
+      var hole = logged_up_to(core, core.rocks.size)
+      hole.name_rock(Span { from, to: from + slip }, rock)
+      expect mistakes_in(hole).is_empty() == (slip <= 3)
     }
   }
 }
