@@ -42,6 +42,15 @@ pub data Mistake { place: Span, advice: Text }
 // Nobody can put the boundary between two rocks closer than this by eye.
 const boundary_allowance = 3
 
+// Whether each name in a place is that of a rock which really lies within that allowance of it.
+fn is_nearly_right(hole: Hole, place: Span) -> Bool {
+  every at in place.from..place.to {
+    any near in at - boundary_allowance..at + boundary_allowance + 1 {
+      hole.core.rocks.get(near) == hole.rocks.get(at)
+    }
+  }
+}
+
 // The bit can grind away this much at the end of a run, which is lost but isn't in its gap.
 const loss_allowance = 3
 
@@ -67,7 +76,7 @@ pub fn mistakes_in(hole: Hole) -> List<Mistake> {
     hole,
     at => hole.rocks[at] is some(named) and hole.core.rocks[at] != named,
   ) {
-    if place.length() > boundary_allowance {
+    if not is_nearly_right(hole, place) {
       mistakes.push(Mistake { place, advice: "This is {rock.name}" })
     }
   }
