@@ -48,6 +48,16 @@ test "a drag marks nothing if Escape is pressed, or the browser takes the touch"
   expect pins(tab) == [6, 5, 7] and tab.count(css(".aim")) == 0
 }
 
+test "a click on a rock's name that slips down a little erases just that piece's name" {
+  tab = open_tab("/")
+  tab.click("Erase")
+  tab.point_at(css("#tray"), 265.0, 123.0)
+  tab.pointer_down()
+  tab.point_at(css("#tray"), 265.0, 127.0)
+  tab.pointer_up()
+  expect pins(tab) == [6, 5, 7] and tab.texts(css(".left"))[1] == "4.31 m left"
+}
+
 test "a second finger doesn't take over a drag" {
   tab = open_tab("/")
   ((x, y), (palm_x, palm_y)) = (spot(48), spot(190))
