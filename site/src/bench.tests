@@ -58,6 +58,31 @@ test "a click on a rock's name that slips down a little erases just that piece's
   expect pins(tab) == [6, 5, 7] and tab.texts(css(".left"))[1] == "4.31 m left"
 }
 
+test "a press is a click until it has moved over a centimeter, up or down as well as along" {
+  set_time_limit(120s)
+  tab = open_tab("/")
+  tab.click("Granite")
+
+  // The rows meet at these heights. A centimeter is 10 units, and a click outlines one piece.
+  for edge in [126.0, 438.0] {
+    for way in [-1.0, 1.0] {
+      start = edge - way
+      tab.point_at(css("#tray"), 265.0, start)
+      piece = tab.bounding_boxes(css(".aim"))
+      tab.pointer_down()
+      for (along, across) in [(0.0, 3.0), (-9.0, 9.0), (9.0, -9.0)] {
+        tab.point_at(css("#tray"), 265.0 + along, start + way * across)
+        expect tab.bounding_boxes(css(".aim")) == piece
+      }
+
+      tab.point_at(css("#tray"), 265.0, start + way * 12.0)
+      expect tab.count(css(".aim")) == 2
+      tab.press("escape")
+      tab.pointer_up()
+    }
+  }
+}
+
 test "a second finger doesn't take over a drag" {
   tab = open_tab("/")
   ((x, y), (palm_x, palm_y)) = (spot(48), spot(190))
