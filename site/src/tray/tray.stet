@@ -23,6 +23,7 @@ view Drawing() {
 
   // Only the pointer that began a drag can go on with it, so a resting palm marks nothing.
   var dragger: Int? = none
+  var pressed_y = 0.0
 
   fn is_ignored(event: PointerEvent) -> Bool {
     bench.is_dragging and @dragger is some(id) and id != event.id
@@ -34,12 +35,16 @@ view Drawing() {
     // A drag that no pointer began is the keys', which the mouse shouldn't stretch by accident.
     if @dragger is none { bench.cancel_drag() }
     scale = F64(layout.width) / event.width
-    bench.point_at(position_at(bench.tray, event.x * scale, event.y * scale))
+
+    // The next row is a meter further on, so a hand that slips by a centimeter stays in its own.
+    is_slip = @dragger is not none and (event.y - @pressed_y).abs() * scale <= F64(units_per_cm)
+    y = if is_slip { @pressed_y } else { event.y }
+    bench.point_at(position_at(bench.tray, event.x * scale, y * scale))
   }
 
   fn press(event: PointerEvent) {
     if event.button != 0 or is_ignored(event) { return }
-    @dragger = event.id
+    (@dragger, @pressed_y) = (event.id, event.y)
     follow(event)
     bench.begin_drag()
   }
