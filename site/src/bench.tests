@@ -14,6 +14,14 @@ test "a click changes one break's cause, and a drag changes all that it crosses"
   expect pins(tab) == [5, 1, 11]
 }
 
+test "a gap's fracture can be clicked on its upper face, and a drag across the gap erases its loss" {
+  tab = open_tab("/")
+  mark(tab, "Natural", 303)
+  expect pins(tab) == [7, 4, 7] and tab.texts(css(".loss-tag")) == ["23 cm"]
+  sweep(tab, "Erase", 304, 309)
+  expect tab.count(css(".loss-tag")) == 0
+}
+
 test "the end of a row can't be marked as a fracture, and the page says why" {
   tab = open_tab("/")
   mark(tab, "Natural", 99)
