@@ -40,6 +40,26 @@ test "the eraser takes one mark at a click, and all of them at a drag" {
   expect hole == Hole(small_core())
 }
 
+// This goes by where the rock lies, and not by the length that the tools take a gap to have.
+test "a click finds a break from either face, and so does any drag that goes in between them" (
+  ground: Ground,
+  seed: Int,
+) {
+  hole = Hole(drill(ground, 2, seed))
+  for found in hole.core.breaks.filter(it => hole.core.needs_judging(it.at)) {
+    upper_face = hole.core.rocks[..found.at].find_last_where(it => it is not none)
+      else panic("rock comes before a break that can be judged")
+    for at in upper_face..=found.at {
+      expect target_of(hole, :cause(:natural), Sweep { start: at, end: at }).breaks == [found.at]
+
+      from_above = target_of(hole, :cause(:natural), Sweep { start: upper_face - 2, end: at })
+      from_below = target_of(hole, :cause(:natural), Sweep { start: found.at + 2, end: at })
+      expect from_above.breaks.has(found.at) == (at > upper_face)
+      expect from_below.breaks.has(found.at)
+    }
+  }
+}
+
 // The pointer can go anywhere in a tray, even past the end of its core.
 type Position = Int where 0 <= it < 500
 
