@@ -34,17 +34,20 @@ pub fn Target.spans(self) -> List<Span> {
 const break_reach = 3
 const end_reach = 2
 
-// A break lies between two centimeters, and both of them are at no distance from it.
-fn distance(at: Int, found: Break) -> Int {
-  if at < found.at { found.at - at - 1 } else { at - found.at }
+// The space between a break's two faces, which is empty unless the drillers left a gap there.
+fn opening(core: Core, at: Size) -> Span {
+  if core.gaps.has(at) { gap_before(at) } else { Span { from: at, to: at } }
+}
+
+// The centimeter on each side of an opening is at no distance from it.
+fn distance(at: Int, space: Span) -> Int {
+  if at < space.from { space.from - at - 1 } else { max(0, at - space.to) }
 }
 
 pub fn break_near(core: Core, at: Int) -> Break? {
-  if core.gaps.first_where(gap => gap_before(gap).has(at)) is some(gap) {
-    return core.break_at(gap)
-  }
-
-  core.breaks.filter(it => distance(at, it) <= break_reach).min_by(it => distance(at, it))
+  core.breaks
+    .filter(it => distance(at, opening(core, it.at)) <= break_reach)
+    .min_by(it => distance(at, opening(core, it.at)))
 }
 
 // A drag that stops just short of a piece's end takes that in too, so it leaves no sliver unnamed.
@@ -69,7 +72,8 @@ fn breaks_under(core: Core, sweep: Sweep) -> List<Size> {
     return [found.at]
   }
 
-  core.breaks.map(it => it.at).filter(at => sweep.span().has(at))
+  span = sweep.span()
+  core.breaks.map(it => it.at).filter(at => span.from <= at and opening(core, at).from < span.to)
 }
 
 fn blocks_under(core: Core, sweep: Sweep) -> List<Size> {
