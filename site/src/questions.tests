@@ -141,3 +141,13 @@ test "a loss can be measured at all that's missing, but not at less than nothing
   answer(tab, "23")
   expect tab.texts(css(".loss-tag")) == ["0 cm", "23 cm"]
 }
+
+test "a block says if another is too deep to leave it room" {
+  tab = open_tab("/")
+  tab.click("Tray 3")
+  mark(tab, "Block", 1067)
+  answer(tab, "299")
+  mark(tab, "Block", 1274)
+  tab.press("enter")
+  expect problem(tab).ends_with("the one at 299.00 m, so that one is too deep. Correct it first.")
+}
