@@ -1,5 +1,8 @@
 import test_tabs { BrowserTab, css, open_blank_tab, open_tab }
 import ./hands { mark, spot, tap }
+import ./rules/hole { Hole }
+import ./rules/lengths { Depth }
+import ./rules/samples { small_core }
 
 with test_tabs
 
@@ -150,4 +153,22 @@ test "a block says if another is too deep to leave it room" {
   mark(tab, "Block", 1274)
   tab.press("enter")
   expect problem(tab).ends_with("the one at 299.00 m, so that one is too deep. Correct it first.")
+}
+
+test "a refusal offers a depth that's then accepted, or else blames the other block" (
+  marked: Depth,
+  typed: Depth,
+) {
+  (other, at) = each((0, 162), (162, 0))
+  var hole = Hole(small_core())
+  hole.mark_block(Block { at: other, depth: marked })
+  hole.mark_block(Block { at, depth: typed }) catch clash {
+    advice = explain(clash, at)
+    if advice.ends_with("Correct it first.") {
+      expect hole.mark_block(Block { at, depth: each(0, max_depth) }) fails _
+    } else {
+      depth = read_meters(advice.words().list().reversed()[1]) else panic("that can't be typed")
+      expect hole.mark_block(Block { at, depth }) succeeds
+    }
+  }
 }
