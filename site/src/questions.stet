@@ -4,7 +4,7 @@ import ./bench
 import ./logbook
 import ./rules/core { Block }
 import ./rules/hole { Clash, Loss }
-import ./rules/lengths { max_depth, meters, read_meters }
+import ./rules/lengths { Depth, max_depth, meters, read_meters }
 
 // Another tab can take away the run that a question is about.
 live asked_run = if bench.question is some(:length(at)) {
@@ -30,15 +30,17 @@ pub view Questions() {
 fn explain(clash: Clash, at: Size) -> Text {
   (other, room) = (clash.other, max(1, clash.core))
   between = "There's {meters(clash.core)} m of core between this block and the one at {meters(other.depth)} m"
-  if other.at < at {
-    return "{between}, so its depth is at least {meters(other.depth + room)} m."
+  (bound, nearest, fault) = if other.at < at {
+    ("at least", other.depth + room, "deep")
+  } else {
+    ("at most", other.depth - room, "shallow")
   }
 
-  if other.depth < room {
-    return "{between}, so that one is too shallow. Correct it first."
+  if Depth.of(nearest) is none {
+    return "{between}, so that one is too {fault}. Correct it first."
   }
 
-  "{between}, so its depth is at most {meters(other.depth - room)} m."
+  "{between}, so its depth is {bound} {meters(nearest)} m."
 }
 
 view DepthQuestion(at: Size) {

@@ -1,7 +1,6 @@
 import test_tabs { BrowserTab, css, open_blank_tab, open_tab }
 import ./hands { mark, spot, tap }
 import ./rules/hole { Hole }
-import ./rules/lengths { Depth }
 import ./rules/samples { small_core }
 
 with test_tabs
