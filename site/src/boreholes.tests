@@ -116,6 +116,14 @@ test "a tab stays on its hole when another tab drills a new one" {
   expect first.texts(css(".borehole")) == ["Example: school borehole"]
 }
 
+test "a tab stays on the untouched example when another tab drills a new hole" {
+  (first, second) = (open_tab("/"), open_tab("/"))
+  drill_hole(second, "Clinic")
+  first.click("Boreholes")
+  expect becomes_true(2s, () => first.count(role(:menuitemradio)) == 2)
+  expect first.texts(css(".borehole")) == ["Example: school borehole"]
+}
+
 test "a question about a loss goes if another tab takes away its run" {
   (first, second) = (open_tab("/"), open_tab("/"))
   mark(first, "Loss", 306)
