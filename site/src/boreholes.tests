@@ -124,6 +124,24 @@ test "a tab stays on the untouched example when another tab drills a new hole" {
   expect first.texts(css(".borehole")) == ["Example: school borehole"]
 }
 
+test "what's being typed in one tab outlasts a save in another, even the first save of all" {
+  set_time_limit(120s)
+  (first, second) = (open_tab("/"), open_tab("/"))
+  is_renaming = each(true, false)
+  if is_renaming {
+    for target in ["Boreholes", "Rename…"] { first.click(target) }
+  } else {
+    mark(first, "Block", 3)
+  }
+
+  first.type(css("dialog input"), "28.90")
+  mark(second, "Natural", 48)
+  expect becomes_true(2s, () => pins(first) == [7, 5, 6])
+  first.press("enter")
+  shown = if is_renaming { first.texts("Boreholes") } else { first.texts(css(".depth-tag")) }
+  expect shown[0].starts_with("28.90") and pins(first) == [7, 5, 6]
+}
+
 test "a question about a loss goes if another tab takes away its run" {
   (first, second) = (open_tab("/"), open_tab("/"))
   mark(first, "Loss", 306)
