@@ -169,6 +169,17 @@ test "a saved block that's far beyond the core doesn't stop the page from openin
   expect pins(tab) == [7, 5, 6] and tab.stored_file("boreholes/1")?.text() == saved
 }
 
+test "marks on a fresh example aren't saved over an earlier one that can't be read" {
+  tab = open_tab("/")
+  mark(tab, "Natural", 48)
+  expect becomes_true(2s, () => tab.stored_file("boreholes/example") is not none)
+  tab.store_file("boreholes/example", "damaged".bytes)
+  tab.reload()
+  mark(tab, "Stained", 92)
+  tab.reload()
+  expect pins(tab) == [6, 6, 6] and tab.stored_file("boreholes/example")?.text() == "damaged"
+}
+
 // It has 2 cm of core, in a run from 100 cm to `bottom`.
 fn saved_hole(bottom: Int) -> Text {
   block = "null,null,null,null,null,null,null"
