@@ -9,6 +9,17 @@ It's written in Stet, whose pages are experimental, and has been tried only in C
     stet test           # needs Node 22.15 or later, and Chromium
     stet release        # writes the site to site/dist
 
+## Questions for the owner
+
+The first three can mislead someone siting a well, so decide them before a release.
+
+1. **Should a log with an unplaced gap or a skipped block be called a draft?** Only an unjudged break makes it one. In the example, without the loss's mark, the best zone is 23 cm too shallow, and the Zones sheet has no sign of that. Without the block at 31.50 m, a run of Fair rock (69%) disappears into one of Good (84%).
+2. **Should a long loss split a zone?** Fractures are spaced by the core between them, so a zone takes in any loss, and a mistyped block can stretch one over meters. The alternative is to space them by depth, which would split zones where their most shattered rock washed away.
+3. **Should RQD start afresh at each block?** A 6 cm piece at the top of a run counts as sound if it fits onto a stick in the run above. Measuring each run alone would give a lower RQD there.
+4. **Should a loss be markable at the bottom of a run?** In about one hole in seventeen, the bit grinds away up to 3 cm there. It stays "Lost, not placed" in a finished log, and the check objects to placing it anywhere else.
+5. **Should a run be allowed to recover more than its length?** Real ones sometimes do, by picking up a stub that the last one left. Generated ones never do, and such a depth is refused.
+6. **Should a hole have a backup?** Its marks are only in this browser, and no export can be read back in. Nor can a saved hole that's unreadable be downloaded or deleted.
+
 ## Using it
 
 The page opens on an example with two runs left to log. **Next to log** leads through them.
@@ -41,16 +52,18 @@ These are proved of the marks:
 
 A saved hole is checked at run time, as it's read: its core has to be in order, its marks in place, and its blocks far enough apart. One that fails is left in the browser, and the page says that it couldn't be read.
 
-Nothing outside site/src/rules is proved. Tests cover the pointer and the keys, undo, saving, two tabs at once, what's left to log, and what the page draws and exports.
+Nothing outside site/src/rules is proved. Tests cover the pointer, touch and the keys, undo, saving, two tabs at once, and what the page draws and exports. What's left to log, the draft warning and **Check my marks** are only tested too, as is that the generator always makes a core.
 
 ## Where the brief was silent
 
 - Lengths are whole centimeters, and depths go to 300 m. Percentages are rounded down.
-- A run can't recover more than its length. Real runs sometimes do, by picking up a stub that the last one left. Here that depth is refused, and the page says what would fit.
+- A run can't recover more than its length. Such a depth is refused, and the page says what would fit, or which other block to correct.
 - A break at the end of a row or a run can't be marked as natural. A break that hasn't been judged doesn't count either, and the log is called a draft while it has one.
 - Lost core is at the bottom of its run until it's placed. Unmeasured losses share what isn't measured evenly, with the odd centimeters going to the upper ones. If a corrected block leaves less room, measured losses shrink, from the deepest up.
 - RQD is the share of a run in sticks of 10 cm or more. Only a fracture, a loss or an end of the log ends a stick, so one can carry on past a block. Fractures per meter go by the recovered length.
 - A broken zone is three or more fractures with at most 15 cm of core from one to the next. Zones rank by their fractures, then by stains, and then from the top down. Those thresholds are this page's own, and a zone is no promise of water.
+- **Check my marks** allows 3 cm in a boundary between two rocks, and in the length of a gap.
+- The chart has room to label 24 layers, and leaves the thinnest unlabeled after that. The Layers sheet has them all.
 - Undo lasts until another hole is opened, the page is reloaded, or another tab saves. Deleting the last hole brings back the example.
 
 ## The code
