@@ -20,8 +20,12 @@ live last_opened = storage.slot<Text>("last-opened", "")
 
 // The example stands in while nothing is saved, and is saved like any other once it's changed. All
 // tabs give it the same id, unless it would then be saved over a hole that couldn't be read.
-live example_id =
-  if @saved.is_unavailable or @saved.unreadable.has("example") { @spare_id } else { "example" }
+live example_id = if @saved.is_unavailable or @saved.unreadable.has("example") {
+  @spare_id
+} else {
+  "example"
+}
+
 var spare_id = page.uuid()
 
 var chosen_id = @last_opened.value
