@@ -1,13 +1,7 @@
-import test_tabs { BrowserTab, TestFile, open_tab }
-import ./hands { mark }
+import test_tabs { open_tab }
+import ./hands { exported, mark }
 
 with test_tabs
-
-fn exported(tab: BrowserTab, item: Str) -> TestFile {
-  tab.click("Export")
-  tab.click(item)
-  tab.downloads().last() else panic("nothing was downloaded")
-}
 
 test "each sheet has its figures under their own headings" {
   tab = open_tab("/")

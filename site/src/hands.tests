@@ -1,8 +1,8 @@
-// What a person does to the tray, for the page's tests.
+// What a person does to the page, for its tests.
 //
 // The example hole has its blocks at these positions, and it's logged as far as 39.50 m.
 //   0: 29.00 m, 257: 31.50, 500: 34.00, 757: 36.50, 1064: 39.50, 1271: 41.50, 1468: 43.40
-import test_tabs { BrowserTab, css }
+import test_tabs { BrowserTab, TestFile, css }
 
 // Where the middle of a centimeter is in the drawing of its tray.
 pub fn spot(at: Int) -> (F64, F64) { (F64(65 + at % 100 * 10), F64(75 + at % 500 / 100 * 104)) }
@@ -36,4 +36,10 @@ pub fn tap(tab: BrowserTab, at: Int) {
 // How many of the open tray's breaks are marked as natural, as stained and as the drill's.
 pub fn pins(tab: BrowserTab) -> List<Int> {
   ["natural", "stained", "drilling"].map(cause => tab.count(css("#tray .break.{cause}")))
+}
+
+pub fn exported(tab: BrowserTab, item: Str) -> TestFile {
+  tab.click("Export")
+  tab.click(item)
+  tab.downloads().last() else panic("nothing was downloaded")
 }

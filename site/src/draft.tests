@@ -1,0 +1,80 @@
+// When the log is called a draft, and where the page says so.
+import test_tabs { BrowserTab, css, open_tab }
+import ./hands { exported, mark }
+
+with test_tabs
+
+fn give_depth(tab: BrowserTab, at: Int, depth: Str) {
+  mark(tab, "Block", at)
+  tab.type("Depth in meters", depth)
+  tab.click("Save")
+}
+
+// What the chart and the findings both say, which is empty if there's no warning.
+fn warning(tab: BrowserTab) -> Text {
+  words = tab.texts(css(".findings .caution"))
+  if tab.texts(css("#chart .caution")) != words { panic("the chart and the findings disagree") }
+  words.join("")
+}
+
+fn first_run(tab: BrowserTab) -> List<Text> {
+  tab.texts(css("tbody td")).filter(it => not it.is_empty())[1..7]
+}
+
+test "an unplaced gap makes a draft" {
+  tab = open_tab("/")
+  expect warning(tab) == ""
+  mark(tab, "Erase", 306)
+  expect tab.texts(css(".zone strong"))[0] == "31.90–32.43 m"
+  expect warning(tab) == "Draft: 1 unplaced gap."
+  expect exported(tab, "Zones (CSV)").name.ends_with("school borehole draft zones.csv")
+
+  tab.click("Undo")
+  expect tab.texts(css(".zone strong"))[0] == "32.13–32.66 m" and warning(tab) == ""
+  expect exported(tab, "Zones (CSV)").name.ends_with("school borehole zones.csv")
+}
+
+test "a skipped block makes a draft, but nothing above the first marked block does" {
+  tab = open_tab("/")
+  mark(tab, "Erase", 260)
+  expect first_run(tab) == ["29.00–34.00", "5.00", "4.77 95%", "0.23", "11 2.3/m", "84% Good"]
+  expect warning(tab) == "Draft: 1 skipped block."
+
+  for at in [3, 306] { mark(tab, "Erase", at) }
+  expect tab.has_text(css(".summary"), "34.00–39.50 m") and warning(tab) == ""
+}
+
+test "a misread block makes a draft, and is the next to log" {
+  tab = open_tab("/")
+  give_depth(tab, 3, "2.9")
+  expect first_run(tab)[..4] == ["2.90–31.50", "28.60", "2.50 8%", "26.10"]
+  expect warning(tab) == "Draft: 1 misread block."
+  expect tab.texts(css(".left"))[0] == "3 left"
+
+  for target in ["Natural", "Tray 2", "Next to log"] { tab.click(target) }
+  expect tab.attribute("Block", "aria-pressed") == "true" and tab.is_visible("Block at 2.90 m")
+  give_depth(tab, 3, "29.00")
+  expect warning(tab) == "" and tab.texts(css(".left"))[0] == "2 left"
+}
+
+test "the last marked block is in the log too" {
+  tab = open_tab("/")
+  tab.click("Tray 3")
+  give_depth(tab, 1067, "39.51")
+  expect warning(tab) == "Draft: 1 misread block."
+  mark(tab, "Erase", 1067)
+  expect tab.has_text(css(".summary"), "29.00–36.50 m") and warning(tab) == ""
+}
+
+const all_four = "Draft: 1 misread block, 2 skipped blocks, 1 unplaced gap, 13 unjudged breaks."
+
+fn open_with_all_four() -> BrowserTab {
+  tab = open_tab("/")
+  give_depth(tab, 3, "2.9")
+  for at in [260, 306] { mark(tab, "Erase", at) }
+  tab.click("Tray 3")
+  give_depth(tab, 1470, "43.40")
+  tab
+}
+
+test "the warning counts each kind, in order" { expect warning(open_with_all_four()) == all_four }
