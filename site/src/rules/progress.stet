@@ -21,7 +21,32 @@ fn unjudged(hole: Hole) -> List<Size> {
     .filter(at => hole.core.needs_judging(at) and not hole.breaks.has(at))
 }
 
+pub fn Chores.are_done(self) -> Bool {
+  @blocks.is_empty() and @rock.is_empty() and @breaks.is_empty() and @gaps.is_empty()
+}
+
+// A log goes from its first marked block to its last, both included, and it takes two to make one.
+spec fn is_in_log(hole: Hole, at: Int) -> Bool {
+  any upper, _ in hole.blocks {
+    any lower, _ in hole.blocks { upper < lower and upper <= at <= lower }
+  }
+}
+
+// A log is final if each block in it has the depth that's written on it, each gap has a loss, and
+// each break has been judged.
+spec fn is_final(hole: Hole) -> Bool {
+  core = hole.core
+  core.blocks.all(it => not is_in_log(hole, it.at) or hole.blocks.get(it.at) == it.depth)
+    and core.gaps.all(at => not is_in_log(hole, at) or hole.losses.has(at))
+    and core.breaks.all(it => {
+      not is_in_log(hole, it.at) or not core.needs_judging(it.at) or hole.breaks.has(it.at)
+    })
+}
+
 pub fn chores_of(hole: Hole) -> Chores {
+  // A draft always has something left to log.
+  claim if result.are_done() { is_final(hole) }
+
   Chores {
     blocks: hole.core.blocks.filter(it => not hole.blocks.has(it.at)).map(it => it.span()),
     rock: core_where(hole, at => hole.rocks[at] is none).map(((span, _)) => span),
@@ -32,6 +57,8 @@ pub fn chores_of(hole: Hole) -> Chores {
 
 // A break that hasn't been judged isn't counted, so the rock looks sounder than it may be.
 pub fn caution(hole: Hole, column: Column) -> Text? {
+  claim (result is none) == is_final(hole)
+
   count = unjudged(hole).count(at => column.run_index(at) is not none)
   if count == 0 { return none }
   "Draft: these figures leave out {count.with_noun("unjudged break", "unjudged breaks")}."

@@ -1,4 +1,5 @@
 import ./answers { logged_up_to }
+import ./core { Block }
 import ./depth_log { log_of }
 import ./drilling { drill }
 import ./lengths { Span }
@@ -72,4 +73,40 @@ test "a boundary can be 3 cm out either way, but no more" (ground: Ground, seed:
       expect mistakes_in(hole).is_empty() == (slip <= 3)
     }
   }
+}
+
+// Each names a block, a gap or a break by counting round and round them.
+type Lapse = misread(u8, i8) | skip(u8) | leave_gap(u8) | leave_break(u8)
+
+fn logged_with(core: Core, lapses: [Lapse]) -> Hole {
+  var hole = logged_up_to(core, core.rocks.size)
+  (blocks, gaps, breaks) = (core.blocks, core.gaps, core.breaks)
+  for lapse in lapses {
+    match lapse {
+      :misread(n, by_cm) => {
+        block = blocks[n % blocks.size]
+
+        // The page refuses a depth that clashes, and carries on.
+        hole.mark_block(Block { at: block.at, depth: block.depth + by_cm }) catch _ {}
+      }
+      :skip(n) => hole.unmark_block(blocks[n % blocks.size].at)
+      :leave_gap(n) => if not gaps.is_empty() { hole.unmark_loss(gaps[n % gaps.size]) }
+      :leave_break(n) => hole.unmark_break(breaks[n % breaks.size].at)
+    }
+  }
+
+  hole
+}
+
+test "whatever was left out or misread, a log with no warning has the true runs and fractures" (
+  ground: Ground,
+  seed: Int,
+  lapses: [Lapse; 2],
+) {
+  core = drill(ground, 2, seed)
+  hole = logged_with(core, lapses)
+  (log, truth) = (log_of(hole), log_of(logged_with(core, [])))
+  if caution(hole, log.column) is not none { return }
+  expect log.column.runs.all(run => truth.column.runs.has(run))
+  expect log.fractures == truth.fractures.filter(it => log.column.depths().has(it.depth))
 }
