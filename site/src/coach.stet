@@ -31,7 +31,7 @@ fn go_to_next_chore() {
 
 pub view Coach() {
   var is_checking = false
-  live is_done = next_chore() is none
+  live is_done = logbook.chores.are_done()
 
   <div class="actions">
     <button class="ghost small" on.click={@is_checking = true}>"Check my marks"</button>

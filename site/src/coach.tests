@@ -14,8 +14,7 @@ test "the example can be finished by following the page's lead" {
     tab.click("Save")
   }
 
-  expect tab.texts(css(".caution"))
-    == List.filled(2, "Draft: these figures leave out 13 unjudged breaks.")
+  expect tab.texts(css(".caution")) == List.filled(2, "Draft: 13 unjudged breaks.")
   sweep(tab, "Gneiss", 1071, 1467)
   sweep(tab, "Dolerite", 1118, 1280)
   sweep(tab, "Granite", 1281, 1420)

@@ -1,6 +1,6 @@
 // When the log is called a draft, and where the page says so.
 import test_tabs { BrowserTab, css, open_tab }
-import ./hands { exported, mark }
+import ./hands { exported, mark, sweep }
 
 with test_tabs
 
@@ -64,6 +64,19 @@ test "the last marked block is in the log too" {
   expect warning(tab) == "Draft: 1 misread block."
   mark(tab, "Erase", 1067)
   expect tab.has_text(css(".summary"), "29.00–36.50 m") and warning(tab) == ""
+}
+
+test "a misread block keeps a hole from being all logged" {
+  set_time_limit(120s)
+  tab = open_tab("/")
+  tab.click("Tray 3")
+  give_depth(tab, 1273, "41.50")
+  give_depth(tab, 1470, "43.41")
+  for tool in ["Granite", "Drill"] { sweep(tab, tool, 1071, 1467) }
+  expect tab.texts(css(".left")) == ["1 left", "Done", "Done", "Done"]
+  expect warning(tab) == "Draft: 1 misread block." and not tab.is_visible("All logged")
+  give_depth(tab, 1470, "43.40")
+  expect warning(tab) == "" and tab.is_disabled("All logged")
 }
 
 const all_four = "Draft: 1 misread block, 2 skipped blocks, 1 unplaced gap, 13 unjudged breaks."

@@ -38,7 +38,7 @@ test "the sheets leave out no run, layer or fracture" {
   expect fractures.size == 21 and fractures[20] == "38.64,no"
 }
 
-test "a sheet is a draft just while one of its runs has an unjudged break" {
+test "a sheet is a draft while one of its runs has an unjudged break" {
   tab = open_tab("/")
   expect exported(tab, "Zones (CSV)").name.ends_with("school borehole zones.csv")
   mark(tab, "Erase", 450)
@@ -50,7 +50,7 @@ test "the picture stands by itself, and says if it's a draft" {
   mark(tab, "Erase", 48)
   picture = exported(tab, "The log as a picture (SVG)")
   expect picture.name.ends_with("school borehole draft log.svg")
-  for part in [`xmlns=`, `id="symbol-0"`, "32.13–32.66 m", "leave out 1 unjudged break."] {
+  for part in [`xmlns=`, `id="symbol-0"`, "32.13–32.66 m", "Draft: 1 unjudged break."] {
     expect picture.text().contains(part)
   }
 }

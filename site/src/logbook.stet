@@ -46,7 +46,7 @@ pub live ground = @boreholes[@open_id].ground
 pub live hole = @boreholes[@open_id].hole
 pub live log = log_of(@hole)
 pub live chores = progress.chores_of(@hole)
-pub live caution = progress.caution(@hole, @log.column)
+pub live caution = progress.caution(@hole)
 pub live can_undo = @history.can_undo()
 pub live can_redo = @history.can_redo()
 

@@ -1,6 +1,5 @@
 // What's left to log, and where the marks differ from what's really in the core.
-import ./column { Column }
-import ./core { Core, break_span, gap_before, stretches }
+import ./core { Block, Core, break_span, gap_before, stretches }
 import ./hole { Hole }
 import ./lengths { Span, meters }
 import ./rocks { Rock }
@@ -14,6 +13,13 @@ fn core_where(hole: Hole, is_wanted: fn(Size) -> Bool) -> List<(Span, Rock)> {
     List.filled_by(hole.rocks.size, at => if is_wanted(at) { hole.core.rocks[at] } else { none })
   stretches(wanted, Span { from: 0, to: wanted.size })
 }
+
+// The blocks that have no depth marked, or one that differs from what's written on them.
+fn unsettled(hole: Hole) -> List<Block> {
+  hole.core.blocks.filter(it => hole.blocks.get(it.at) != it.depth)
+}
+
+fn unplaced(hole: Hole) -> List<Size> { hole.core.gaps.filter(at => not hole.losses.has(at)) }
 
 fn unjudged(hole: Hole) -> List<Size> {
   hole.core.breaks
@@ -48,20 +54,39 @@ pub fn chores_of(hole: Hole) -> Chores {
   claim if result.are_done() { is_final(hole) }
 
   Chores {
-    blocks: hole.core.blocks.filter(it => not hole.blocks.has(it.at)).map(it => it.span()),
+    blocks: unsettled(hole).map(it => it.span()),
     rock: core_where(hole, at => hole.rocks[at] is none).map(((span, _)) => span),
     breaks: unjudged(hole).map(break_span),
-    gaps: hole.core.gaps.filter(at => not hole.losses.has(at)).map(at => gap_before(at)),
+    gaps: unplaced(hole).map(at => gap_before(at)),
   }
 }
 
-// A break that hasn't been judged isn't counted, so the rock looks sounder than it may be.
-pub fn caution(hole: Hole, column: Column) -> Text? {
+// The warning that a draft carries. Unnamed rock moves no depth or figure, so it doesn't make one.
+pub fn caution(hole: Hole) -> Text? {
   claim (result is none) == is_final(hole)
 
-  count = unjudged(hole).count(at => column.run_index(at) is not none)
-  if count == 0 { return none }
-  "Draft: these figures leave out {count.with_noun("unjudged break", "unjudged breaks")}."
+  marked = hole.blocks.keys()
+  (first, last) = (try marked.min(), try marked.max())
+  if first == last { return none }
+  extent = Span { from: first, to: last + 1 }
+  prove every at: Int { extent.has(at) == is_in_log(hole, at) }
+  blocks = unsettled(hole).filter(it => extent.has(it.at))
+  gaps = unplaced(hole).filter(at => extent.has(at))
+  breaks = unjudged(hole).filter(at => extent.has(at))
+  prove blocks.is_empty() or hole.core.blocks.has(blocks[0])
+  prove gaps.is_empty() or hole.core.gaps.has(gaps[0])
+  prove breaks.is_empty() or hole.core.has_break(breaks[0])
+  if blocks.is_empty() and gaps.is_empty() and breaks.is_empty() { return none }
+
+  misread = blocks.count(it => hole.blocks.has(it.at))
+  counts = [
+    (misread, "misread block"),
+    (blocks.size - misread, "skipped block"),
+    (gaps.size, "unplaced gap"),
+    (breaks.size, "unjudged break"),
+  ]
+  words = counts.filter(it => it.0 > 0).map(((count, kind)) => count.with_noun(kind, "{kind}s"))
+  "Draft: {words.join(", ")}."
 }
 
 pub data Mistake { place: Span, advice: Text }

@@ -1,9 +1,10 @@
 import ./answers { logged_up_to }
-import ./core { Block }
+import ./column { Column }
 import ./depth_log { log_of }
 import ./drilling { drill }
 import ./lengths { Span }
 import ./rocks { Ground }
+import ./samples { logged_hole, small_core }
 
 // The generator's gaps are under 40 cm.
 type GapLength = Int where 0 <= it <= 45
@@ -106,7 +107,55 @@ test "whatever was left out or misread, a log with no warning has the true runs 
   core = drill(ground, 2, seed)
   hole = logged_with(core, lapses)
   (log, truth) = (log_of(hole), log_of(logged_with(core, [])))
-  if caution(hole, log.column) is not none { return }
+  if caution(hole) is not none { return }
   expect log.column.runs.all(run => truth.column.runs.has(run))
   expect log.fractures == truth.fractures.filter(it => log.column.depths().has(it.depth))
+}
+
+test "the warning counts what a walk along the trays finds, from the first marked block to the last" (
+  ground: Ground,
+  seed: Int,
+  lapses: List<Lapse>,
+) {
+  core = drill(ground, 2, seed)
+  hole = logged_with(core, lapses)
+  marked = hole.blocks.keys().sorted()
+  if marked.size < 2 {
+    expect caution(hole) is none
+    return
+  }
+
+  var counts = [0; 4]
+  for at in marked[0]..=marked[marked.size - 1] {
+    if core.blocks.first_where(it => it.at == at) is some(block) {
+      match hole.blocks.get(at) {
+        some(depth) => counts[0] += Int(depth != block.depth)
+        none => counts[1] += 1
+      }
+    }
+
+    counts[2] += Int(core.gaps.has(at) and not hole.losses.has(at))
+    counts[3] += Int(core.needs_judging(at) and not hole.breaks.has(at))
+  }
+
+  var parts = List<Text>()
+  for i, kind in ["misread block", "skipped block", "unplaced gap", "unjudged break"] {
+    if counts[i] == 1 { parts.push("1 {kind}") }
+    if counts[i] > 1 { parts.push("{counts[i]} {kind}s") }
+  }
+
+  expect caution(hole) == if parts.is_empty() { none } else { some("Draft: {parts.join(", ")}.") }
+}
+
+test "unnamed rock makes no draft, and nor does a misread block that's the only one marked" {
+  var hole = logged_hole()
+  hole.name_rock(Span { from: 0, to: 278 }, none)
+  expect caution(hole) is none
+
+  hole = Hole(small_core())
+  hole.mark_block(Block { at: 162, depth: 118 })
+  expect caution(hole) is none
+
+  // It's still to do, in its place among the unmarked ones.
+  expect chores_of(hole).blocks.map(it => it.from) == [0, 162, 271]
 }
