@@ -1,6 +1,11 @@
 // When the log is called a draft, and where the page says so.
+import json
 import test_tabs { BrowserTab, css, open_tab }
 import ./hands { exported, mark, sweep }
+import ./logbook { Borehole }
+import ./rules/core { Block, Break, Core }
+import ./rules/hole { Hole }
+import ./rules/rocks { Rock }
 
 with test_tabs
 
@@ -90,4 +95,60 @@ fn open_with_all_four() -> BrowserTab {
   tab
 }
 
-test "the warning counts each kind, in order" { expect warning(open_with_all_four()) == all_four }
+// Whether neither warning is cut off, or has anything else of the chart's over it.
+fn is_shown_whole(tab: BrowserTab) -> Bool {
+  (chart, line) = (tab.bounding_box(css("#chart")), tab.bounding_box(css("#chart .caution")))
+  chart.x <= line.x
+    and line.x + line.width <= chart.x + chart.width
+    and not tab.bounding_boxes(css("#chart text:not(.caution)")).any(it => it.overlaps(line))
+    and not tab.overflows_horizontally(css("html, .findings .caution"))
+}
+
+test "the warning counts each kind in order, on the page, in the picture and in print" {
+  set_time_limit(120s)
+  tab = open_with_all_four()
+  expect warning(tab) == all_four and is_shown_whole(tab)
+  expect exported(tab, "The log as a picture (SVG)").text().contains(">{all_four}<")
+  tab.set_printing(true)
+  expect warning(tab) == all_four and is_shown_whole(tab)
+}
+
+// It has more blocks, gaps and breaks than six trays ever do, and every second block is misread.
+fn worst_hole() -> Hole {
+  var core = Core { rocks: [], breaks: [], blocks: [], gaps: [] }
+  for run in 0..=20 {
+    at = core.rocks.size
+    core.blocks.push(Block { at, depth: 1000 + 150 * run })
+    core.rocks.grow_by(7, none)
+    if run == 20 { break }
+    core.rocks.grow_by(93, Rock.shale)
+    for piece in 1..=9 {
+      core.breaks.push(Break { at: at + 10 * piece, cause: :drilling })
+    }
+
+    core.gaps.push(at + 50)
+  }
+
+  var hole = Hole(core)
+  for i in 0..=20 by 2 {
+    hole.mark_block(Block { at: core.blocks[i].at, depth: core.blocks[i].depth + 1 })
+  }
+
+  hole
+}
+
+test "the longest warning is shown whole, on a laptop, on a phone and in print" {
+  set_time_limit(120s)
+  tab = open_tab("/")
+  worst = Borehole { name: "Worst", ground: :basin, hole: worst_hole() }
+  tab.store_file("boreholes/1", json.encode(worst).bytes)
+  tab.reload()
+  expect warning(tab)
+    == "Draft: 11 misread blocks, 10 skipped blocks, 20 unplaced gaps, 180 unjudged breaks."
+  expect is_shown_whole(tab)
+  tab.resize(360, 800)
+  expect is_shown_whole(tab)
+  tab.resize(800, 1100)
+  tab.set_printing(true)
+  expect is_shown_whole(tab)
+}

@@ -28,11 +28,14 @@ pub view Chart(name: Str, ground: Ground, log: DepthLog, caution: Text?) {
     <rect class="paper" width={width} height={height} fill="white"/>
     <text x="14" y="24" font-size="16" font-weight="700">{name}</text>
     if caution is some(words) {
-      <text class="caution" x="14" y="55" font-size="10" fill="#cf5a00">{words}</text>
+      <text class="caution" x="14" y="55" font-size={caution_size(words)} fill="#cf5a00">{words}</text>
     }
     if log.runs.is_empty() { <Blank/> } else { <Headings log={log}/><Plot log={log}/><Key/> }
   </svg>
 }
+
+// The picture takes whatever font its reader has. In a wide one, 78 letters fill a line at size 10.
+fn caution_size(words: Str) -> F64 { 10.0 * 78.0 / F64(max(78, words.size)) }
 
 view Blank() {
   <rect
