@@ -10,6 +10,16 @@ fn drill_hole(tab: BrowserTab, name: Str) {
   tab.click("Drill it")
 }
 
+fn rename_hole(tab: BrowserTab, name: Str) {
+  for target in ["Boreholes", "Rename…"] { tab.click(target) }
+  tab.type("Name", name)
+  tab.click("Rename")
+}
+
+fn delete_hole(tab: BrowserTab) {
+  for target in ["Boreholes", "Delete…", "Delete"] { tab.click(target) }
+}
+
 test "marks are still there after a reload" {
   tab = open_tab("/")
   mark(tab, "Natural", 48)
@@ -64,6 +74,16 @@ test "renaming a hole keeps its marks" {
   tab.click("Rename")
   tab.reload()
   expect tab.texts("Boreholes") == ["Clinic"] and pins(tab) == [7, 5, 6]
+}
+
+test "a reload stays on the hole that took a deleted one's place, even once it's renamed" {
+  tab = open_tab("/")
+  for name in ["Clinic", "Market"] { drill_hole(tab, name) }
+  delete_hole(tab)
+  expect tab.texts("Boreholes") == ["Clinic"]
+  rename_hole(tab, "Well A")
+  tab.reload()
+  expect tab.texts("Boreholes") == ["Well A"]
 }
 
 test "the example stays beside a first hole, and a deleted hole's undo can't overwrite it" {
