@@ -1,3 +1,4 @@
+import json
 import test_tabs { BrowserTab, becomes_true, css, open_tab, role }
 import ./hands { mark, pins, sweep }
 
@@ -84,6 +85,31 @@ test "a reload stays on the hole that took a deleted one's place, even once it's
   rename_hole(tab, "Well A")
   tab.reload()
   expect tab.texts("Boreholes") == ["Well A"]
+}
+
+// The ways that a hole comes to be open.
+type Arrival = drilled | picked | after_deleting | after_damage
+
+test "however a hole came to be open, and wherever its name sorts, a reload opens it again" {
+  set_time_limit(120s)
+  tab = open_tab("/")
+  for name in ["Clinic", "Market"] { drill_hole(tab, name) }
+  match each(Arrival.drilled, :picked, :after_deleting, :after_damage) {
+    :drilled => {}
+    :picked => for target in ["Boreholes", role(:menuitemradio, "Clinic")] { tab.click(target) }
+    :after_deleting => delete_hole(tab)
+    :after_damage => {
+      id = json.decode<Text>(tab.stored(:local, "last-opened") else panic("a hole was opened"))
+      tab.store_file("boreholes/{id}", "damaged".bytes)
+      tab.reload()
+    }
+  }
+
+  for name in ["Well Z", "Abbey"] {
+    rename_hole(tab, name)
+    tab.reload()
+    expect tab.texts("Boreholes") == [name]
+  }
 }
 
 test "the example stays beside a first hole, and a deleted hole's undo can't overwrite it" {
