@@ -60,32 +60,39 @@ fn example() -> Borehole {
   }
 }
 
-// A hole that was opened by default counts as chosen, so one from another tab can't take its place.
+// A hole that was opened by default counts as chosen, so no other can take its place, whether
+// another tab adds one or this one is renamed before a reload.
 task keep_open_hole {
   run while not @is_loading
   restart on @open_id
 
-  @chosen_id = @open_id
+  if @chosen_id != @open_id { open(@open_id) }
 }
 
 pub fn open(id: Str) {
   if id != @open_id { @history.clear() }
   @chosen_id = id
-  @last_opened.set(id)
+
+  // The unsaved example may only be standing in for a hole that a reload will bring back.
+  if @saved.all.has(id) { @last_opened.set(id) }
+}
+
+fn store(id: Str, take borehole: Borehole) {
+  is_new = not @saved.all.has(id)
+  @saved.set(id, borehole)
+  if is_new { open(id) }
 }
 
 pub fn add(title: Str, kind: Ground, trays: TrayCount) {
   // The example would otherwise vanish as the first hole is saved.
   if @saved.all.is_empty() { save(@hole) }
-  id = page.uuid()
   core = drill(kind, trays, Random.below(1 << 32))
-  open(id)
-  @saved.set(id, Borehole { name: title, ground: kind, hole: Hole(core) })
+  store(page.uuid(), Borehole { name: title, ground: kind, hole: Hole(core) })
 }
 
 pub fn rename(id: Str, title: Str) {
   renamed = Borehole { ..(@boreholes.get(id) else return), name: title }
-  @saved.set(id, renamed)
+  store(id, renamed)
 }
 
 pub fn delete(id: Str) {
@@ -94,7 +101,7 @@ pub fn delete(id: Str) {
 }
 
 fn save(take changed: Hole) {
-  @saved.set(@open_id, Borehole { ..@boreholes[@open_id], hole: changed })
+  store(@open_id, Borehole { ..@boreholes[@open_id], hole: changed })
 }
 
 pub fn set_hole(take changed: Hole) {
