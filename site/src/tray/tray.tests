@@ -51,3 +51,15 @@ test "a depth's tag is under its block, and a loss's is under its gap" {
   expect drawn_at(tab, ".depth-tag rect", across: 0.0) == [0, 257]
   expect drawn_at(tab, ".loss-tag path") == [307]
 }
+
+test "the arrows have a cursor where there's nothing to mark, and Enter marks nothing there" {
+  tab = open_tab("/")
+  tab.focus(css("#tray"))
+  for key in ["b", "right", "down"] { tab.press(key) }
+  expect tab.is_visible("Tray 1, row 2, 0 cm · Run 1")
+  expect tab.count(css(".cursor")) == 1 and tab.count(css(".aim")) == 0
+  expect drawn_at(tab, ".cursor") == [100]
+  tab.press("enter")
+  expect tab.is_visible("Click one of the wooden blocks.") and not tab.is_visible("Depth block")
+  expect tab.is_disabled("Undo")
+}
