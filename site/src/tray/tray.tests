@@ -63,3 +63,18 @@ test "the arrows have a cursor where there's nothing to mark, and Enter marks no
   expect tab.is_visible("Click one of the wooden blocks.") and not tab.is_visible("Depth block")
   expect tab.is_disabled("Undo")
 }
+
+test "with every tool, the cursor is where the lens says after each arrow, and isn't an outline" {
+  set_time_limit(120s)
+  tab = open_tab("/")
+  tab.focus(css("#tray"))
+  tab.press(each("b", "1", "n", "s", "d", "l", "e"))
+
+  // That crosses blocks, breaks and solid rock, drags, and goes on into the next tray.
+  for key in ["right", "down", "shift+right", "right", "down", "down", "down", "down", "left"] {
+    tab.press(key)
+    expect tab.count(css("#tray .cursor:not(.aim)")) == 1
+    at = drawn_at(tab, ".cursor")[0]
+    expect tab.has_text(css(".reading"), "row {at / 100 + 1}, {at % 100} cm")
+  }
+}
