@@ -25,12 +25,21 @@ view Drawing() {
   var dragger: Int? = none
   var pressed_y = 0.0
 
+  // A mouse or a finger shows its own place, but the keys need a cursor.
+  var is_using_keys = false
+
+  fn press_key(event: KeyEvent) {
+    @is_using_keys = true
+    keys.press_on_tray(event)
+  }
+
   fn is_ignored(event: PointerEvent) -> Bool {
     bench.is_dragging and @dragger is some(id) and id != event.id
   }
 
   fn follow(event: PointerEvent) {
     if is_ignored(event) { return }
+    @is_using_keys = false
 
     // A drag that no pointer began is the keys', which the mouse shouldn't stretch by accident.
     if @dragger is none { bench.cancel_drag() }
@@ -61,7 +70,7 @@ view Drawing() {
     role="application"
     aria-label="Core tray"
     tabindex="0"
-    on.keydown={keys.press_on_tray(event)}
+    on.keydown={press_key(event)}
     on.blur={bench.cancel_drag()}
     on.pointerdown={press(event)}
     on.pointermove={follow(event)}
@@ -78,6 +87,13 @@ view Drawing() {
       <g id="spotlight"><Outlines spans={[span]} rows={@rows} kind="spotlight"/></g>
     }
     <Outlines spans={bench.target.spans()} rows={@rows} kind="aim"/>
+    if @is_using_keys and bench.pointer is some(at) {
+      <path
+        class="cursor"
+        transform={place(at)}
+        d="M-7 -6H7L1.5 2V{core_height - 2}L7 {core_height + 6}H-7L-1.5 {core_height - 2}V2Z"
+      />
+    }
   </svg>
 }
 

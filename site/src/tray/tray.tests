@@ -1,7 +1,7 @@
 // Where things are really drawn in the example's first tray. It has gneiss from 7, dolerite from
 // 136, granite from 246 and quartzite from 429, with a gap from 304 to 310.
 import test_tabs { BrowserTab, css, open_tab }
-import ../hands { mark }
+import ../hands { mark, point }
 
 with test_tabs
 
@@ -62,6 +62,10 @@ test "the arrows have a cursor where there's nothing to mark, and Enter marks no
   tab.press("enter")
   expect tab.is_visible("Click one of the wooden blocks.") and not tab.is_visible("Depth block")
   expect tab.is_disabled("Undo")
+
+  // The mouse has its own.
+  point(tab, 150)
+  expect tab.count(css(".cursor")) == 0
 }
 
 test "with every tool, the cursor is where the lens says after each arrow, and isn't an outline" {
