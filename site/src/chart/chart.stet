@@ -28,7 +28,9 @@ pub view Chart(name: Str, ground: Ground, log: DepthLog, caution: Text?) {
     <rect class="paper" width={width} height={height} fill="white"/>
     <text x="14" y="24" font-size="16" font-weight="700">{name}</text>
     if caution is some(words) {
-      <text class="caution" x="14" y="55" font-size={caution_size(words)} fill="#cf5a00">{words}</text>
+      <text class="caution" x="14" y="55" font-size={caution_size(words)} fill="#cf5a00">
+        {words}
+      </text>
     }
     if log.runs.is_empty() { <Blank/> } else { <Headings log={log}/><Plot log={log}/><Key/> }
   </svg>
