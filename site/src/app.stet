@@ -32,6 +32,11 @@ view Page() {
 
 view Workspace() {
   <Header/>
+  if logbook.was_read_refused {
+    <p class="alert warning">
+      "The saved holes couldn't be read, so some may be missing. Reload to try again."
+    </p>
+  }
   if logbook.unreadable_count > 0 {
     <p class="alert warning">
       "{logbook.unreadable_count.with_noun("saved hole", "saved holes")} couldn't be read by this page."

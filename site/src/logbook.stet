@@ -38,6 +38,7 @@ live boreholes = if @saved.all.is_empty() {
 }
 
 pub live is_loading = @saved.is_loading
+pub live was_read_refused = @saved.is_unavailable
 pub live unreadable_count = @saved.unreadable.size
 pub live listing = @boreholes.keys().map(id => (@boreholes[id].name, id)).sorted()
 pub live open_id = if @boreholes.has(@chosen_id) { @chosen_id } else { @listing[0].1 }
