@@ -52,9 +52,30 @@ def a_refused_read_does_not_forget_the_open_hole(open_tab):
         expect(tab.marks(), marks)
 
 
+def fall_behind(open_tab):
+    """Gives a tab that couldn't read the second mark, and the tab that saved it."""
+    behind = open_tab()
+    behind.save_mark(FIRST)
+    ahead = open_tab()
+    behind.set_refusing(True)
+    ahead.save_mark(SECOND)
+    behind.wait_for("all('.app > .alert').length")
+    expect((behind.warnings(), behind.marks()), ([WARNING], [FIRST]))
+    return behind, ahead
+
+
+def a_mark_spares_what_another_tab_saved_and_this_one_could_not_read(open_tab):
+    behind, _ = fall_behind(open_tab)
+    behind.mark(THIRD)
+    behind.set_refusing(False)
+    behind.reload()
+    expect(behind.marks_of_every_hole(), [[FIRST, SECOND]])
+
+
 CASES = [
     a_mark_after_a_refused_read_spares_the_saved_example,
     a_refused_read_does_not_forget_the_open_hole,
+    a_mark_spares_what_another_tab_saved_and_this_one_could_not_read,
 ]
 
 # Reads fail while the tab's flag is set. Writes still work, which is what could do harm.

@@ -21,6 +21,12 @@ fn delete_hole(tab: BrowserTab) {
   for target in ["Boreholes", "Delete…", "Delete"] { tab.click(target) }
 }
 
+// Where the open hole is saved.
+fn open_file(tab: BrowserTab) -> Text {
+  id = json.decode<Text>(tab.stored(:local, "last-opened") else panic("no hole has been saved"))
+  "boreholes/{id}"
+}
+
 test "marks are still there after a reload" {
   tab = open_tab("/")
   mark(tab, "Natural", 48)
@@ -99,8 +105,7 @@ test "however a hole came to be open, and wherever its name sorts, a reload open
     :picked => for target in ["Boreholes", role(:menuitemradio, "Clinic")] { tab.click(target) }
     :after_deleting => delete_hole(tab)
     :after_damage => {
-      id = json.decode<Text>(tab.stored(:local, "last-opened") else panic("a hole was opened"))
-      tab.store_file("boreholes/{id}", "damaged".bytes)
+      tab.store_file(open_file(tab), "damaged".bytes)
       tab.reload()
     }
   }
@@ -224,6 +229,21 @@ test "marks on a fresh example aren't saved over an earlier one that can't be re
   mark(tab, "Stained", 92)
   tab.reload()
   expect pins(tab) == [6, 6, 6] and tab.stored_file("boreholes/example")?.text() == "damaged"
+}
+
+test "nor are they saved over the example that took its place, if that can't be read either" {
+  set_time_limit(120s)
+  tab = open_tab("/")
+  tab.store_file("boreholes/example", "damaged".bytes)
+  tab.reload()
+  mark(tab, "Natural", 48)
+  file = open_file(tab)
+  expect becomes_true(2s, () => tab.stored_file(file) is not none)
+  tab.store_file(file, "damaged".bytes)
+  expect becomes_true(2s, () => pins(tab) == [6, 5, 7])
+  mark(tab, "Stained", 92)
+  tab.reload()
+  expect pins(tab) == [6, 6, 6] and tab.stored_file(file)?.text() == "damaged"
 }
 
 // It has 2 cm of core, in a run from 100 cm to `bottom`.
