@@ -13,6 +13,7 @@ import threading
 import time
 
 WARNING = "The saved holes couldn't be read, so some may be missing. Reload to try again."
+NOT_SAVED = "That wasn't saved"
 
 # The example has drill breaks at these positions, in its first row and its second.
 FIRST, SECOND, THIRD = 48, 92, 146
@@ -20,13 +21,13 @@ FIRST, SECOND, THIRD = 48, 92, 146
 
 def a_mark_after_a_refused_read_spares_the_saved_example(open_tab):
     tab = open_tab()
-    tab.save_mark(FIRST)
+    tab.save(lambda: tab.mark(FIRST))
     expect(tab.warnings(), [])
 
     tab.set_refusing(True)
     tab.reload()
     expect((tab.warnings(), tab.marks()), ([WARNING], []))
-    tab.save_mark(SECOND)
+    tab.save(lambda: tab.mark(SECOND))
 
     tab.set_refusing(False)
     tab.reload()
@@ -36,10 +37,10 @@ def a_mark_after_a_refused_read_spares_the_saved_example(open_tab):
 
 def a_refused_read_does_not_forget_the_open_hole(open_tab):
     tab = open_tab()
-    tab.save_mark(FIRST)
+    tab.save(lambda: tab.mark(FIRST))
     tab.set_refusing(True)
     tab.reload()
-    tab.save_mark(SECOND)
+    tab.save(lambda: tab.mark(SECOND))
     tab.set_refusing(False)
     tab.reload()
 
@@ -52,30 +53,50 @@ def a_refused_read_does_not_forget_the_open_hole(open_tab):
         expect(tab.marks(), marks)
 
 
-def fall_behind(open_tab):
-    """Gives a tab that couldn't read the second mark, and the tab that saved it."""
+def no_change_replaces_what_another_tab_saved_and_this_one_could_not_read(change, open_tab):
     behind = open_tab()
-    behind.save_mark(FIRST)
+    behind.save(lambda: behind.mark(FIRST))
+    behind.save(lambda: behind.mark(THIRD))
+    behind.save(lambda: behind.click("Undo"))
     ahead = open_tab()
     behind.set_refusing(True)
-    ahead.save_mark(SECOND)
+    ahead.save(lambda: ahead.mark(SECOND))
     behind.wait_for("all('.app > .alert').length")
     expect((behind.warnings(), behind.marks()), ([WARNING], [FIRST]))
-    return behind, ahead
 
+    writes = behind.run("writes")
+    change(behind)
+    behind.wait_for(f"writes > {writes} || document.body.innerText.includes({NOT_SAVED!r})")
+    ahead.reload()
+    expect(ahead.marks_of_every_hole(), [[FIRST, SECOND]])
 
-def a_mark_spares_what_another_tab_saved_and_this_one_could_not_read(open_tab):
-    behind, _ = fall_behind(open_tab)
-    behind.mark(THIRD)
+    # Once it can read again, it catches up and carries on, even if the next save is another hole's.
     behind.set_refusing(False)
-    behind.reload()
-    expect(behind.marks_of_every_hole(), [[FIRST, SECOND]])
+    ahead.save(lambda: [ahead.click("New hole"), ahead.click("Drill it")])
+    behind.wait_for("!all('.app > .alert').length")
+    behind.save(lambda: behind.mark(THIRD))
+    expect(behind.marks(), [FIRST, SECOND, THIRD])
 
+
+def rename(tab):
+    for label in ["Boreholes", "Rename…", "Rename"]:
+        tab.click(label)
+
+
+CHANGES = [
+    lambda tab: tab.mark(THIRD),
+    lambda tab: tab.click("Undo"),
+    lambda tab: tab.click("Redo"),
+    rename,
+]
 
 CASES = [
     a_mark_after_a_refused_read_spares_the_saved_example,
     a_refused_read_does_not_forget_the_open_hole,
-    a_mark_spares_what_another_tab_saved_and_this_one_could_not_read,
+]
+CASES += [
+    functools.partial(no_change_replaces_what_another_tab_saved_and_this_one_could_not_read, change)
+    for change in CHANGES
 ]
 
 # Reads fail while the tab's flag is set. Writes still work, which is what could do harm.
@@ -138,9 +159,15 @@ class Tab:
         for event in ["mousePressed", "mouseReleased"]:
             self.call("Input.dispatchMouseEvent", type=event, x=x, y=y, button="left", clickCount=1)
 
-    def save_mark(self, at):
+    def click(self, label):
+        button = f"""all('button, [role=menuitem]')
+          .find(it => !it.disabled && (it.ariaLabel ?? it.innerText) == {label!r})"""
+        self.wait_for(button)
+        self.run(f"{button}.click()")
+
+    def save(self, change):
         writes = self.run("writes")
-        self.mark(at)
+        change()
         self.wait_for(f"writes > {writes}")
 
     def marks(self):
@@ -154,7 +181,7 @@ class Tab:
 
     def open_hole(self, index):
         """Gives the hole's marks, or None if the list has no such hole."""
-        self.run("all('button.borehole')[0].click()")
+        self.click("Boreholes")
         self.wait_for("all('[role=menuitemradio]').length")
         if index >= self.run("all('[role=menuitemradio]').length"):
             return None
@@ -223,7 +250,7 @@ def main():
             browser.process.terminate()
             browser.process.wait()
             shutil.rmtree(profile, ignore_errors=True)
-        print("passed:", case.__name__)
+    print(f"{len(CASES)} cases passed")
 
 
 if __name__ == "__main__":
