@@ -3,6 +3,7 @@ import json { Json }
 import page
 import storage
 import extra/undo as undoing
+import widgets/toasts
 import ./rules/answers { logged_up_to }
 import ./rules/depth_log { log_of }
 import ./rules/drilling { TrayCount, drill }
@@ -17,6 +18,9 @@ Borehole is Json
 
 live saved = storage.records<Borehole>("boreholes", on.outside_change: @history.clear())
 live last_opened = storage.slot<Text>("last-opened", "")
+live other_tabs = storage.watch("boreholes/", on.outside_change: @has_another_tab_saved = true)
+
+var has_another_tab_saved = false
 
 // The example stands in while nothing is saved, and is saved like any other once it's changed. All
 // tabs give it the same id, unless it would then be saved over a hole that couldn't be read.
@@ -78,10 +82,22 @@ pub fn open(id: Str) {
   if @saved.all.has(id) { @last_opened.set(id) }
 }
 
+// Every save comes through here, and none replaces a hole that couldn't be read.
 fn store(id: Str, take borehole: Borehole) {
   is_new = not @saved.all.has(id)
+
+  // After a refused read, this tab's copy may lack what another has saved.
+  if not is_new and @saved.is_unavailable and @has_another_tab_saved {
+    @history.clear()
+    toasts.show("That wasn't saved, since another tab may have changed this hole. Reload first.")
+    return
+  }
+
   @saved.set(id, borehole)
   if is_new { open(id) }
+
+  // Once it's used, the spare id could itself become that of an unreadable hole.
+  if id == @spare_id { @spare_id = page.uuid() }
 }
 
 pub fn add(title: Str, kind: Ground, trays: TrayCount) {
