@@ -7,18 +7,16 @@ It's written in Stet, whose pages are experimental, and has been tried only in C
     stet run --watch    # serves it, and prints its address
     stet prove          # proves the claims
     stet test           # needs Node 22.15 or later, and Chromium
+    stet test --scripts # also runs test/, which needs Python 3
     stet release        # writes the site to site/dist
 
-## Questions for the owner
+## What the owner has decided
 
-The first three can mislead someone siting a well, so decide them before a release.
-
-1. **Should a log with an unplaced gap or a skipped block be called a draft?** Only an unjudged break makes it one. In the example, without the loss's mark, the best zone is 23 cm too shallow, and the Zones sheet has no sign of that. Without the block at 31.50 m, a run of Fair rock (69%) disappears into one of Good (84%).
-2. **Should a long loss split a zone?** Fractures are spaced by the core between them, so a zone takes in any loss, and a mistyped block can stretch one over meters. The alternative is to space them by depth, which would split zones where their most shattered rock washed away.
-3. **Should RQD start afresh at each block?** A 6 cm piece at the top of a run counts as sound if it fits onto a stick in the run above. Measuring each run alone would give a lower RQD there.
-4. **Should a loss be markable at the bottom of a run?** In about one hole in seventeen, the bit grinds away up to 3 cm there. It stays "Lost, not placed" in a finished log, and the check objects to placing it anywhere else.
-5. **Should a run be allowed to recover more than its length?** Real ones sometimes do, by picking up a stub that the last one left. Generated ones never do, and such a depth is refused.
-6. **Should a hole have a backup?** Its marks are only in this browser, and no export can be read back in. Nor can a saved hole that's unreadable be downloaded or deleted.
+- A zone is three or more fractures, each within 15 cm of core of the next, and no loss splits it. The most shattered rock is what washes away, and a misread block has a warning.
+- RQD carries a stick across a block, since the drill made that break. A break at the end of a row or a run is never natural.
+- A sliver ground away at the bottom of a run stays "Lost, not placed", and doesn't make a draft.
+- A run can't recover more than its length.
+- There's no backup for now. A hole's marks are only in this browser, and no export can be read back in.
 
 ## Using it
 
@@ -29,7 +27,30 @@ The page opens on an example with two runs left to log. **Next to log** leads th
 3. **Natural, Stained or Drill:** click a break, or drag across several. The lens shows what to look for.
 4. **Loss:** click a gap to put the run's missing core there, and again to give it a length.
 
-**Check my marks** compares your log with what the generator put in the core. **New hole** drills up to six trays in one of three kinds of ground. **Export** gives a picture, CSV sheets or a printed report. **Guide** lists the keys.
+**Check my marks** compares your log with what the generator put in the core. **New hole** drills up to six trays in one of three kinds of ground. **Export** gives a picture, CSV sheets or a printed report. **Guide** lists the keys. While they're in use, a yellow cursor shows their place on the tray, and a white outline shows what Enter would mark.
+
+## Drafts
+
+A log is a draft while it has any of these, from its first marked block to its last, both included:
+
+- a misread block, whose marked depth differs from what's written on it
+- a skipped block, which has no marked depth
+- an unplaced gap, which has no loss marked on it
+- an unjudged break.
+
+The warning counts them in that order, on the page, in the picture and in print, and a draft's files have "draft" in their names. With fewer than two marked blocks there's no log, and no warning.
+
+A misread depth is accepted, and the figures go by it. That block is among the depths left, and **Next to log** takes it with the unmarked ones, from the top down. If a misread block further down leaves no room for the right depth, correct or erase that one first.
+
+Unnamed rock doesn't make a draft. Nor does a wrong name, cause or length of loss, or a loss where there's no gap, which are for **Check my marks** to find.
+
+## Saving
+
+With one tab, a reload opens the hole that was open. A saved hole is never overwritten because it couldn't be read:
+
+- Each is checked as it's read: its core has to be in order, its marks in place, and its blocks far enough apart. One that fails is left in the browser, and the page says that it couldn't be read. It can't be downloaded or deleted.
+- If the browser refuses a read, the page says so. With no hole to show, it shows the example, and marks on that are saved as a separate hole. If that's left untouched, a reload that can read goes back to the hole that was open before.
+- If another tab has saved too, the holes that this one shows may be out of date. It then refuses to mark or rename them until it can read again.
 
 ## The rules
 
@@ -37,7 +58,7 @@ The proofs go from a hole's marks to its log, which is `log_of` in site/src/rule
 
 | Rule | What's proved | What's only tested |
 |-|-|-|
-| Breaks caused by drilling or by the end of a row never count as fractures. | The log's fractures are exactly the breaks in it that were marked natural or stained, each once, and none is at the end of a row or where the drill snapped off a run. Each run's count and RQD, and each zone's extent, counts and rank, follow from those fractures by the rules in the next section. Two holes that differ only in their other breaks have the same log. | Fractures per meter, the grades of RQD, and the totals at the top of the chart. That the generator says which breaks end a run, and that a break is drawn with the look of its cause. |
+| Breaks caused by drilling or by the end of a row never count as fractures. | The log's fractures are exactly the breaks in it that were marked natural or stained, each once, and none is at the end of a row or where the drill snapped off a run. Each run's count and RQD, and each zone's extent, counts and rank, follow from those fractures by the owner's rules above and those in the next section. Two holes that differ only in their other breaks have the same log. | Fractures per meter, the grades of RQD, and the totals at the top of the chart. That the generator says which breaks end a run, and that a break is drawn with the look of its cause. |
 | Recovered and lost lengths add up exactly to each run's length. | They come to the difference between the depths on the run's blocks, and the recovered length is the rock that lies between those blocks. The lost length is divided as the next section says. Recovery is 100% only if nothing was lost, and RQD never counts more core than was recovered. | Writing and reading meters, the length on a loss's tag, and the longest loss that can be typed. |
 | No depth carries two rock types. | The column begins at the first marked block and ends at the last. Each centimeter of rock between them gets one depth, in tray order. The layers fill the column without overlapping, and each has the name that was marked on its core, all the way through. | The label, color and pattern that are shown for a name. |
 
@@ -50,18 +71,23 @@ These are proved of the marks:
 - Every mark lies within the core, on a thing of its own kind: a depth on a block, a name on rock, and a cause or a loss on a break. For depths and losses, that rests on a check at run time as each is marked.
 - A generated core has its blocks, breaks and gaps within it, and in order.
 
-A saved hole is checked at run time, as it's read: its core has to be in order, its marks in place, and its blocks far enough apart. One that fails is left in the browser, and the page says that it couldn't be read.
+And these of drafts:
 
-Nothing outside site/src/rules is proved. Tests cover the pointer, touch and the keys, undo, saving, two tabs at once, and what the page draws and exports. What's left to log, the draft warning and **Check my marks** are only tested too, as is that the generator always makes a core.
+- A log has a warning exactly when it has a misread block, a skipped block, an unplaced gap or an unjudged break. The warning's words and counts are only tested, as is where it's shown.
+- A draft always has something left to log. That the page says "All logged" only when nothing is left is tested.
+
+Nothing outside site/src/rules is proved. Tests cover the pointer, touch and the keys, undo, saving, two tabs at once, and what the page draws and exports. What's counted as left to log and **Check my marks** are only tested too, as is that the generator always makes a core.
+
+A page test can't make the browser refuse a read, so test/refused_read.py does, by making IndexedDB's reads throw in Chromium while its writes still work. Other ways of refusing are untested, such as storage that won't open at all, or a read that fails partway.
 
 ## Where the brief was silent
 
 - Lengths are whole centimeters, and depths go to 300 m. Percentages are rounded down.
-- A run can't recover more than its length. Such a depth is refused, and the page says what would fit, or which other block to correct.
-- A break at the end of a row or a run can't be marked as natural. A break that hasn't been judged doesn't count either, and the log is called a draft while it has one.
+- A depth that leaves a run shorter than its core is refused, and the page says what would fit, or which other block to correct.
+- A break that hasn't been judged doesn't count as a fracture.
 - Lost core is at the bottom of its run until it's placed. Unmeasured losses share what isn't measured evenly, with the odd centimeters going to the upper ones. If a corrected block leaves less room, measured losses shrink, from the deepest up.
 - RQD is the share of a run in sticks of 10 cm or more. Only a fracture, a loss or an end of the log ends a stick, so one can carry on past a block. Fractures per meter go by the recovered length.
-- A broken zone is three or more fractures with at most 15 cm of core from one to the next. Zones rank by their fractures, then by stains, and then from the top down. Those thresholds are this page's own, and a zone is no promise of water.
+- Zones rank by their fractures, then by stains, and then from the top down. A zone is no promise of water.
 - **Check my marks** allows 3 cm in a boundary between two rocks, and in the length of a gap.
 - The chart has room to label 24 layers, and leaves the thinnest unlabeled after that. The Layers sheet has them all.
 - Undo lasts until another hole is opened, the page is reloaded, or another tab saves. Deleting the last hole brings back the example.
