@@ -73,7 +73,7 @@ These are proved of the marks:
 
 And these of drafts:
 
-- A log has a warning exactly when it has a misread block, a skipped block, an unplaced gap or an unjudged break. The warning's words and counts are only tested, as is where it's shown.
+- A log has a warning exactly when it has a misread block, a skipped block, an unplaced gap or an unjudged break. Which breaks need judging is only tested, as are the warning's words and counts, and where it's shown.
 - A draft always has something left to log. That the page says "All logged" only when nothing is left is tested.
 
 Nothing outside site/src/rules is proved. Tests cover the pointer, touch and the keys, undo, saving, two tabs at once, and what the page draws and exports. What's counted as left to log and **Check my marks** are only tested too, as is that the generator always makes a core.
