@@ -44,6 +44,23 @@ A misread depth is accepted, and the figures go by it. That block is among the d
 
 Unnamed rock doesn't make a draft. Nor does a wrong name, cause or length of loss, or a loss where there's no gap, which are for **Check my marks** to find.
 
+## The well
+
+**Well design** follows the marks, once there's a log and a water level. That's the deepest that the water falls, while pumping in the dry season. The screen on hand is whole meters from 1 to 99, or blank for no limit. Both are saved with the hole, and covered by undo. An entry is taken at Enter, or on leaving its field. A bad one is refused, and the field goes back to what it had.
+
+Pipe comes in 1 m lengths, with joints at whole meters from the ground. A fracture on a joint belongs to the meter below.
+
+1. A meter is wanted if it holds a fracture of a zone, or any "Core lost". "Lost, not placed" doesn't count.
+2. A wanted meter is too shallow if its top is less than 10 m deep, or less than 3 m below the water level.
+3. The other wanted meters are screen. If there's too little on hand, it goes to those with the most fractures, in a zone or not, then the most stained, then the deepest.
+4. The pipe ends with 1 m of sump below the last screen. The rest is plain casing, and the sump is ordered as that.
+5. The pump is 1 m above the first screen.
+6. Cement goes from the ground to 6 m. Gravel goes from 2 m above the first screen to the bottom of the log or the pipe, whichever is deeper. On the gravel is 1 m of clay, and the rest is backfill.
+
+With no meter screened there's no well, and nothing of it to export.
+
+A design carries the log's draft warning. It has one of its own if the hole's first or last block is unmarked, which doesn't make the log a draft. Either shows in the well's picture and in print, and puts "draft" in the names of that picture and the Well sheet.
+
 ## Saving
 
 With one tab, a reload opens the hole that was open. A saved hole is never overwritten because it couldn't be read:
