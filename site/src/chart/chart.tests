@@ -84,3 +84,13 @@ test "lost core is crossed out, a rock has its own color, and the first zone sta
   colors = [0, 1, 2, 3].map(rock => tab.attribute(css("#symbol-{rock} rect"), "fill") else "")
   expect colors == ["#f5b3ad", "#c9c0e3", "#93c7a4", "#f6e9a6"]
 }
+
+test "a zone's band shows on both sides of the column, and runs under no label" {
+  tab = open_tab("/")
+  column = tab.bounding_boxes(css(".layer"))[0]
+  labels = tab.bounding_boxes(css(".layer-label text"))
+  for band in tab.bounding_boxes(css(".zone-band")) {
+    expect band.x < column.x and column.x + column.width < band.x + band.width
+    expect labels.all(label => band.x + band.width < label.x)
+  }
+}

@@ -93,13 +93,14 @@ pub view FractureLine(y: F64, length: Int, is_stained: Bool) {
   />
 }
 
+// A band sticks out on both sides of the column, but stops short of the layers' labels.
 pub view ZoneBands(scale: Scale, zones: [Zone]) {
   for rank, zone in zones key zone.positions.from {
     <rect
       class="zone-band"
       x="-14"
       y={scale.y(zone.depths.from)}
-      width="172"
+      width={column_width + 28}
       height={scale.thickness(zone.depths)}
       fill={inks.natural}
       opacity={if rank == 0 { 0.38 } else { 0.2 }}
