@@ -83,11 +83,18 @@ def rename(tab):
         tab.click(label)
 
 
+def give_water_level(tab):
+    tab.run("all('.well-design input')[0].focus()")
+    tab.call("Input.insertText", text="20")
+    tab.run("document.activeElement.blur()")
+
+
 CHANGES = [
     lambda tab: tab.mark(THIRD),
     lambda tab: tab.click("Undo"),
     lambda tab: tab.click("Redo"),
     rename,
+    give_water_level,
 ]
 
 CASES = [

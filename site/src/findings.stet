@@ -7,6 +7,7 @@ import ./logbook
 import ./rules/lengths { meters }
 import ./rules/quality { Figures, grade_of }
 import ./rules/zones { Zone, least_fractures, widest_spacing }
+import ./well/section { WellSection }
 
 pub view Findings() {
   <div class="findings">
@@ -26,6 +27,7 @@ pub view Findings() {
       </div>
     </section>
     <section><h2>"Drilling runs"</h2><RunTable/></section>
+    <WellSection/>
   </div>
 }
 

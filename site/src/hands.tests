@@ -43,3 +43,14 @@ pub fn exported(tab: BrowserTab, item: Str) -> TestFile {
   tab.click(item)
   tab.downloads().last() else panic("nothing was downloaded")
 }
+
+// Types in one of the well's two fields.
+pub fn give(tab: BrowserTab, field: Str, typed: Str) {
+  tab.type(field, typed)
+  tab.press_in(field, "enter")
+}
+
+// What those two fields hold.
+pub fn given(tab: BrowserTab) -> List<Text> {
+  [tab.value("Water level"), tab.value("Screen on hand")]
+}

@@ -1,5 +1,5 @@
-// A hole's core, and the marks that the technician has made on it. Only the functions here can
-// change the marks.
+// A hole's core, the marks that the technician has made on it, and what she has given for its well.
+// Only the functions here can change them.
 import json { Json }
 import ./core { Block, Cause, Core, block_length }
 import ./lengths { Depth, Span }
@@ -8,6 +8,9 @@ import ./rocks { Rock }
 // How much core is missing at a place. The places in a run that take a `share` divide between them
 // whatever the run lost that hasn't been measured.
 pub type Loss = share | measured(Depth)
+
+// Screen comes in lengths of 1 m, and this counts them.
+pub type ScreenOnHand = Int where 1 <= it <= 99
 
 // Why a block can't have a depth. `core` is the length of rock between it and the `other` block.
 pub data Clash { other: Block, core: Size }
@@ -20,6 +23,9 @@ pub type Hole {
   pub readonly rocks: List<Rock?>,
   pub readonly breaks: Map<Size, Cause>,
   pub readonly losses: Map<Size, Loss>,
+  pub readonly water_level: Depth? = none,
+  // With none, there's no limit.
+  pub readonly screen_on_hand: ScreenOnHand? = none,
 } where rocks.size == core.rocks.size
   claim @core.is_well_laid()
   // Each mark is on a thing of its own kind, and so lies within the core.
@@ -56,6 +62,7 @@ pub fn Hole.new(take core: Core) -> Hole {
   require core.is_well_laid()
   claim result.core == old core and every name in result.rocks { name is none }
   claim result.blocks.is_empty() and result.breaks.is_empty() and result.losses.is_empty()
+  claim result.water_level is none and result.screen_on_hand is none
 
   rocks: List<Rock?> = List.filled(core.rocks.size, none)
   Hole { core, blocks: Map(), rocks, breaks: Map(), losses: Map() }
@@ -161,6 +168,18 @@ pub fn Hole.unmark_loss(edit self, at: Size) {
   claim identical(self, Hole { ..old self, losses: @losses })
 
   @losses.retain((other, _) => other != at)
+}
+
+pub fn Hole.set_water_level(edit self, level: Depth?) {
+  claim identical(self, Hole { ..old self, water_level: level })
+
+  @water_level = level
+}
+
+pub fn Hole.set_screen_on_hand(edit self, lengths: ScreenOnHand?) {
+  claim identical(self, Hole { ..old self, screen_on_hand: lengths })
+
+  @screen_on_hand = lengths
 }
 
 // Whether the break at a position counts as a fracture.

@@ -74,3 +74,9 @@ test "a saved hole is refused if a mark isn't on a thing of its own kind" {
 
   expect not is_readable_with(`]],"rocks":[null,`, `]],"rocks":["granite",`)
 }
+
+test "a saved hole is refused if its water level or its screen on hand is out of range" {
+  expect is_readable_with(`"losses":`, `"water_level":30000,"screen_on_hand":99,"losses":`)
+  bad = each(`"water_level":-1,`, `"water_level":30001,`, `"screen_on_hand":0,`)
+  expect not is_readable_with(`"losses":`, bad + `"losses":`)
+}
