@@ -5,7 +5,9 @@
 //   row 3: 200 ━ 240 ━ 271 [12.90]
 //
 // The first run is 180 cm long and has 150 cm of rock. The second is 110 cm long and has 100.
+import ./answers { logged_up_to }
 import ./core { Block, Break, Cause, Core }
+import ./drilling { drill }
 import ./hole { Hole }
 import ./lengths { Span }
 import ./rocks { Rock }
@@ -48,4 +50,11 @@ pub fn logged_hole() -> Hole {
   for found in small_core().breaks { hole.mark_break(found.at, found.cause) }
   hole.mark_loss(135, :share)
   hole
+}
+
+// The page's example, logged to its last block without a mistake. Its zones are 32.13–32.66,
+// 39.98–40.27 and 36.81–37.16 m, and it has lost the core at 31.90–32.13 m.
+pub fn finished_example() -> Hole {
+  core = drill(:basement, 3, 22)
+  logged_up_to(core, core.rocks.size)
 }
