@@ -1,19 +1,13 @@
 // When the log is called a draft, and where the page says so.
 import json
 import test_tabs { BrowserTab, css, open_tab }
-import ./hands { exported, mark, sweep }
+import ./hands { exported, give_depth, mark, sweep }
 import ./logbook { Borehole }
 import ./rules/core { Block, Break, Core }
 import ./rules/hole { Hole }
 import ./rules/rocks { Rock }
 
 with test_tabs
-
-fn give_depth(tab: BrowserTab, at: Int, depth: Str) {
-  mark(tab, "Block", at)
-  tab.type("Depth in meters", depth)
-  tab.click("Save")
-}
 
 // What the chart and the findings both say, which is empty if there's no warning.
 fn warning(tab: BrowserTab) -> Text {

@@ -29,5 +29,6 @@ h2 { margin: 0 0 0.5rem; font-size: 1rem }
   print-color-adjust: exact;
 }
 
+.screened { grid-column: 2; font-weight: 600 }
 .aside { color: var(--muted-foreground); display: inline-block; min-width: 2.4rem }
 .grade { display: inline-block; width: 4.2rem; margin-left: 0.3rem; padding-left: 0.35rem; border-left: 4px solid; text-align: start }

@@ -2,7 +2,25 @@
 //
 // The example hole has its blocks at these positions, and it's logged as far as 39.50 m.
 //   0: 29.00 m, 257: 31.50, 500: 34.00, 757: 36.50, 1064: 39.50, 1271: 41.50, 1468: 43.40
-import test_tabs { BrowserTab, TestFile, css }
+import json
+import test_tabs { BrowserTab, TestFile, css, open_tab }
+import ./logbook { Borehole }
+import ./rules/hole { Hole }
+import ./rules/samples { finished_example }
+
+// Opens the page on a hole that's already saved, which is called Clinic.
+pub fn open_saved(take hole: Hole) -> BrowserTab {
+  tab = open_tab("/")
+  tab.store_file("boreholes/1", json.encode(Borehole { name: "Clinic", ground: :basement, hole }).bytes)
+  tab.reload()
+  tab
+}
+
+pub fn open_finished(water_level: Str) -> BrowserTab {
+  tab = open_saved(finished_example())
+  give(tab, "Water level", water_level)
+  tab
+}
 
 // Where the middle of a centimeter is in the drawing of its tray.
 pub fn spot(at: Int) -> (F64, F64) { (F64(65 + at % 100 * 10), F64(75 + at % 500 / 100 * 104)) }
@@ -26,6 +44,12 @@ pub fn sweep(tab: BrowserTab, tool: Str, from: Int, to: Int) {
 }
 
 pub fn mark(tab: BrowserTab, tool: Str, at: Int) { sweep(tab, tool, at, at) }
+
+pub fn give_depth(tab: BrowserTab, at: Int, depth: Str) {
+  mark(tab, "Block", at)
+  tab.type("Depth in meters", depth)
+  tab.click("Save")
+}
 
 pub fn tap(tab: BrowserTab, at: Int) {
   (x, y) = spot(at)

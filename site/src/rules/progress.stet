@@ -89,6 +89,18 @@ pub fn caution(hole: Hole) -> Text? {
   "Draft: {words.join(", ")}."
 }
 
+// The warnings that a well's design carries. Core outside the log could hold a better zone.
+pub fn design_cautions(hole: Hole) -> List<Text> {
+  var words = List<Text>()
+  if caution(hole) is some(draft) { words.push(draft) }
+  ends = [hole.core.blocks.first(), hole.core.blocks.last()]
+  if ends.any(end => end is some(block) and not hole.blocks.has(block.at)) {
+    words.push("Draft: the log doesn't cover the whole core.")
+  }
+
+  words
+}
+
 pub data Mistake { place: Span, advice: Text }
 
 // Nobody can put the boundary between two rocks closer than this by eye.

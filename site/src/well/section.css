@@ -1,2 +1,9 @@
 .well-design { display: grid; grid-template-columns: minmax(0, 1fr); gap: 0.75rem }
 h2 { margin: 0; font-size: 1rem }
+.notes { display: grid; gap: 0.4rem }
+.notes p { margin: 0 }
+.verdict { font-weight: 600 }
+
+.parts { margin: 0; padding: 0; list-style: none }
+.parts li { display: flex; justify-content: space-between; gap: 1rem; padding-block: 0.3rem; border-bottom: 1px solid var(--border) }
+.parts .first { margin-top: 1rem }

@@ -1,10 +1,65 @@
 // The well that follows from the log, in words and as a drawing.
 import ../logbook
+import ../rules/design { Design }
+import ../rules/lengths { meters }
+import ../rules/screens { Screening }
+import ../rules/well { Well }
 import ./entries { Entries }
 
 pub view WellSection() {
   <section class="well-design" aria-label="Well design">
     <h2>"Well design"</h2>
     <Entries key={logbook.open_id}/>
+    <div class="notes" role="status">
+      if logbook.design is some(design) { <Notes design={design}/> } else { <Missing/> }
+    </div>
+    if logbook.design?.well is some(well) { <Parts well={well}/> }
   </section>
+}
+
+view Missing() {
+  if logbook.log.runs.is_empty() {
+    <p class="muted">"A design needs a log. Mark two depth blocks."</p>
+  }
+  if logbook.hole.water_level is none {
+    <p class="muted">"A design needs a water level. Give one above."</p>
+  }
+}
+
+view Notes(design: Design) {
+  for words in logbook.design_cautions { <p class="alert warning">{words}</p> }
+  if design.well is some(well) {
+    order = well.order()
+    <p class="verdict">
+      "Order {order.screen / 100} m of screen and {order.plain / 100} m of plain casing."
+    </p>
+    if well.pipe_length() > logbook.log.column.depths().to {
+      <p>"Drill on to {meters(well.pipe_length())} m."</p>
+    }
+  } else {
+    <p class="verdict">"No well: there's nowhere to put a screen."</p>
+  }
+  if left_out(design.screening) is some(words) { <p>{words}</p> }
+}
+
+fn left_out(screening: Screening) -> Text? {
+  counts = [
+    (screening.too_shallow, "too shallow"),
+    (screening.lacking_screen, "for lack of screen"),
+  ]
+  words = counts.filter(it => it.0 > 0).map(((count, why)) => "{count} m {why}")
+  if words.is_empty() { none } else { "Left out: {words.join(", ")}." }
+}
+
+view Parts(well: Well) {
+  <ol class="parts" aria-label="Parts of the well">
+    for i, (label, depths) in well.listing() key i {
+      <li class.first={i == well.pipe.size or i == well.pipe.size + well.fill.size}>
+        "{label} "
+        <span class="number">
+          if depths.length() == 0 { "{meters(depths.from)} m" } else { {depths.in_meters()} }
+        </span>
+      </li>
+    }
+  </ol>
 }
