@@ -41,7 +41,8 @@
 }
 
 #chart { display: block; width: 100%; font-family: var(--font-sans) }
-#chart .paper { fill: var(--card) }
+#well { width: min(100%, 28rem); border: 1px solid var(--border); border-radius: 0.6rem; font-family: var(--font-sans) }
+#chart .paper, #well .paper { fill: var(--card) }
 
 @media screen and (width < 77rem) {
   .app > main { grid-template-columns: minmax(0, 1fr) 20rem }

@@ -37,7 +37,9 @@ view ZoneCard(rank: Int, zone: Zone) {
     <strong>{zone.depths.in_meters()}</strong>
     <small>"{zone.fractures} fractures in {zone.depths.length()} cm, {zone.stained} stained"</small>
     if logbook.design is some(design) {
-      <small class="screened">"{design.screened_in(logbook.log, zone)} of {zone.fractures} screened"</small>
+      <small class="screened">
+        "{design.screened_in(logbook.log, zone)} of {zone.fractures} screened"
+      </small>
     }
   </button>
 }

@@ -11,7 +11,10 @@ import ./rules/samples { finished_example }
 // Opens the page on a hole that's already saved, which is called Clinic.
 pub fn open_saved(take hole: Hole) -> BrowserTab {
   tab = open_tab("/")
-  tab.store_file("boreholes/1", json.encode(Borehole { name: "Clinic", ground: :basement, hole }).bytes)
+  tab.store_file(
+    "boreholes/1",
+    json.encode(Borehole { name: "Clinic", ground: :basement, hole }).bytes,
+  )
   tab.reload()
   tab
 }

@@ -36,12 +36,17 @@ pub data Label { key index: Size, middle: F64, y: F64 }
 // overlap. If there's no room for them all, those at the end of the list are left out.
 pub fn Scale.labels(self, spans: [Span], spacing: Int) -> List<Label> {
   room = plot_height.to_int_clamped(0, height) / spacing
-  var labels = List.filled_by(min(room, spans.size), index => {
-    Label { index, middle: @middle(spans[index]), y: 0.0 }
-  })
+  middles = spans[..min(room, spans.size)].map(span => @middle(span))
+  spread(middles, spacing, plot_top, plot_top + plot_height)
+}
 
+// Gives each of `middles` a label between `top` and `bottom`, which have to leave room for them
+// all.
+pub fn spread(middles: [F64], spacing: Int, top: F64, bottom: F64) -> List<Label> {
+  var labels =
+    List.filled_by(middles.size, index => Label { index, middle: middles[index], y: 0.0 })
   labels.sort_by(label => label.middle)
-  var highest = plot_top + F64(spacing) / 2.0, lowest = plot_top + plot_height - F64(spacing) / 2.0
+  var highest = top + F64(spacing) / 2.0, lowest = bottom - F64(spacing) / 2.0
   for edit label in labels {
     label.y = max(label.middle, highest)
     highest = label.y + F64(spacing)

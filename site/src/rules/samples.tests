@@ -9,7 +9,7 @@ import ./answers { logged_up_to }
 import ./core { Block, Break, Cause, Core }
 import ./drilling { drill }
 import ./hole { Hole }
-import ./lengths { Span }
+import ./lengths { Span, max_depth }
 import ./rocks { Rock }
 
 pub fn small_core() -> Core {
@@ -49,6 +49,22 @@ pub fn logged_hole() -> Hole {
   hole.name_rock(Span { from: 162, to: 278 }, Rock.gneiss)
   for found in small_core().breaks { hole.mark_break(found.at, found.cause) }
   hole.mark_loss(135, :share)
+  hole
+}
+
+// Six trays that are stretched down to 300 m, with every break natural, and a loss at every `step`th.
+pub fn stretched_hole(step: Size) -> Hole {
+  core = drill(:basement, 6, 22)
+  var hole = Hole(core)
+  for i, block in core.blocks {
+    hole.mark_block(Block { at: block.at, depth: max_depth * i / (core.blocks.size - 1) })
+  }
+
+  for i, found in core.breaks {
+    hole.mark_break(found.at, :natural)
+    if i % step == 0 { hole.mark_loss(found.at, :share) }
+  }
+
   hole
 }
 

@@ -65,7 +65,7 @@ view Entry(field: Field, saved: Text) {
           value={saved}
           on.change={@refused = if enter(field, value) { none } else { value }}
         />
-        "m"
+        <span>"m"</span>
       </span>
       <small>{field.hint}</small>
     </label>

@@ -4,6 +4,7 @@ h2 { margin: 0; font-size: 1rem }
 .notes p { margin: 0 }
 .verdict { font-weight: 600 }
 
-.parts { margin: 0; padding: 0; list-style: none }
+.well { display: flex; flex-wrap: wrap; align-items: start; gap: 1rem 1.5rem }
+.parts { flex: 1 1 14rem; max-width: 28rem; margin: 0; padding: 0; list-style: none }
 .parts li { display: flex; justify-content: space-between; gap: 1rem; padding-block: 0.3rem; border-bottom: 1px solid var(--border) }
 .parts .first { margin-top: 1rem }

@@ -5,6 +5,7 @@ import ../rules/lengths { meters }
 import ../rules/screens { Screening }
 import ../rules/well { Well }
 import ./entries { Entries }
+import ./picture { Picture }
 
 pub view WellSection() {
   <section class="well-design" aria-label="Well design">
@@ -13,7 +14,18 @@ pub view WellSection() {
     <div class="notes" role="status">
       if logbook.design is some(design) { <Notes design={design}/> } else { <Missing/> }
     </div>
-    if logbook.design?.well is some(well) { <Parts well={well}/> }
+    if logbook.design is some(design) and design.well is some(well) {
+      <div class="well">
+        <Picture
+          name={logbook.name}
+          well={well}
+          water_level={design.water_level}
+          zones={logbook.log.zones}
+          cautions={logbook.design_cautions}
+        />
+        <Parts well={well}/>
+      </div>
+    }
   </section>
 }
 
