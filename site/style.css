@@ -60,9 +60,10 @@
   .app > header .ghost { padding-inline: 0.5rem }
 }
 
-/* A printed report has the log, and then the findings. */
+/* A printed report has the log, and then the findings, which end with any design. */
 @media print {
   .app > header, .bench, #links { display: none }
   .app > main { display: block }
   .log { position: static; width: 13.5cm; margin: 0 auto 1cm; break-inside: avoid }
+  #well { width: 10cm }
 }

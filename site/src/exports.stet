@@ -1,4 +1,4 @@
-// The log as files, and on paper.
+// The log and the well as files, and on paper.
 import browser
 import csv
 import icons { Icon }
@@ -6,6 +6,7 @@ import widgets/menus { Menu, MenuItem }
 import ./logbook
 import ./rules/depth_log { DepthLog }
 import ./rules/lengths { meters }
+import ./rules/well { Well }
 
 table Sheet | label: Str  | headings: Str {
   runs      | "Runs"      | "from_m,to_m,recovered_m,lost_m,recovery_percent,rqd_percent,fractures,fractures_per_m"
@@ -38,33 +39,60 @@ fn rows_of(log: DepthLog, sheet: Sheet) -> List<List<Text>> {
   }
 }
 
-// A sheet has no room for the caution that the chart carries, so the file's name has it.
-fn download(text: Str, ending: Str) {
-  draft = if logbook.caution is none { "" } else { " draft" }
+// A sheet has no room for the caution that a picture carries, so the file's name has it.
+fn download(text: Str, ending: Str, is_draft: Bool) {
+  draft = if is_draft { " draft" } else { "" }
   Files.download(File([text], "{logbook.name}{draft} {ending}"))
 }
 
-fn download_sheet(sheet: Sheet) {
+fn csv_of(headings: Str, rows: [List<Text>]) -> Text {
   var writer = csv.Writer.for_programs(',')
-  for row in rows_of(logbook.log, sheet) { writer.write_row(row) }
-  download("{sheet.headings}\r\n{writer.take_text()}", "{sheet.name}.csv")
+  for row in rows { writer.write_row(row) }
+  "{headings}\r\n{writer.take_text()}"
+}
+
+fn svg_of(id: Literal) -> Text {
+  picture = document.get_element_by_id(id) else panic("only a picture that's drawn is offered")
+  XMLSerializer().serialize_to_string(picture)
+}
+
+fn download_sheet(sheet: Sheet) {
+  text = csv_of(sheet.headings, rows_of(logbook.log, sheet))
+  download(text, "{sheet.name}.csv", logbook.caution is not none)
 }
 
 fn download_chart() {
-  chart = document.get_element_by_id("chart") else panic("the chart is always on the page")
-  download(XMLSerializer().serialize_to_string(chart), "log.svg")
+  download(svg_of("chart"), "log.svg", logbook.caution is not none)
+}
+
+fn download_well_sheet(well: Well) {
+  rows: List<List<Text>> =
+    well.listing().map(((label, it)) => [meters(it.from), meters(it.to), label])
+  download(csv_of("from_m,to_m,part", rows), "well.csv", not logbook.design_cautions.is_empty())
+}
+
+fn download_well_picture() {
+  download(svg_of("well"), "well.svg", not logbook.design_cautions.is_empty())
 }
 
 pub view ExportMenu() {
+  live well = logbook.design?.well
+
   <Menu class="ghost" aria-label="Export" disabled={logbook.log.runs.is_empty()}>
     view label() {
       <Icon name={icons.download}/><span class="wide-only">"Export"</span>
     }
     <MenuItem on.click={download_chart()}>"The log as a picture (SVG)"</MenuItem>
+    if @well is not none {
+      <MenuItem on.click={download_well_picture()}>"The well as a picture (SVG)"</MenuItem>
+    }
     <MenuItem on.click={Window.print()}>"Print a report"</MenuItem>
     <hr/>
     for sheet in Sheet.all {
       <MenuItem on.click={download_sheet(sheet)}>"{sheet.label} (CSV)"</MenuItem>
+    }
+    if @well is some(well) {
+      <MenuItem on.click={download_well_sheet(well)}>"Well (CSV)"</MenuItem>
     }
   </Menu>
 }

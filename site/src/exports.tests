@@ -1,5 +1,5 @@
-import test_tabs { open_tab }
-import ./hands { exported, mark }
+import test_tabs { BrowserTab, css, open_tab, role }
+import ./hands { exported, give, mark, open_finished }
 
 with test_tabs
 
@@ -53,4 +53,96 @@ test "the picture stands by itself, and says if it's a draft" {
   for part in [`xmlns=`, `id="symbol-0"`, "32.13–32.66 m", "Draft: 1 unjudged break."] {
     expect picture.text().contains(part)
   }
+}
+
+const well_picture = "The well as a picture (SVG)"
+const uncovered = "Draft: the log doesn't cover the whole core."
+
+test "the Well sheet has the pipe, then the fill, and then the pump" {
+  set_time_limit(120s)
+  tab = open_finished("20")
+  sheet = exported(tab, "Well (CSV)")
+  expect sheet.name == "Clinic well.csv"
+  expect sheet.text().lines() == [
+    "from_m,to_m,part",
+    "0.00,31.00,Plain casing",
+    "31.00,33.00,Screen",
+    "33.00,36.00,Plain casing",
+    "36.00,38.00,Screen",
+    "38.00,39.00,Plain casing",
+    "39.00,41.00,Screen",
+    "41.00,42.00,Sump",
+    "0.00,6.00,Cement",
+    "6.00,28.00,Backfill",
+    "28.00,29.00,Clay",
+    "29.00,43.40,Gravel",
+    "30.00,30.00,Pump",
+  ]
+
+  picture = exported(tab, well_picture)
+  expect picture.name == "Clinic well.svg" and not picture.text().contains("Draft")
+  for part in [`xmlns=`, `id="material-1"`, "39.00–41.00 m"] {
+    expect picture.text().contains(part)
+  }
+}
+
+test "a log that stops short makes drafts of the well's files, and of no others" {
+  set_time_limit(120s)
+  tab = open_tab("/")
+  give(tab, "Water level", "20")
+  expect exported(tab, "Well (CSV)").name.ends_with("school borehole draft well.csv")
+  expect exported(tab, "Zones (CSV)").name.ends_with("school borehole zones.csv")
+  expect exported(tab, "The log as a picture (SVG)").name.ends_with("school borehole log.svg")
+  picture = exported(tab, well_picture)
+  expect picture.name.ends_with("school borehole draft well.svg")
+    and picture.text().contains(uncovered)
+}
+
+test "a draft log makes drafts of the well's files too" {
+  set_time_limit(120s)
+  tab = open_finished("20")
+  mark(tab, "Erase", 48)
+  expect exported(tab, "Well (CSV)").name == "Clinic draft well.csv"
+  picture = exported(tab, well_picture)
+  expect picture.name == "Clinic draft well.svg"
+    and picture.text().contains("Draft: 1 unjudged break.")
+}
+
+fn well_exports(tab: BrowserTab) -> List<Text> {
+  tab.click("Export")
+  items = tab.texts(role(:menuitem))
+  tab.press("escape")
+  items.filter(it => it.lower_ascii().contains("well"))
+}
+
+test "Export offers a well only when there is one" {
+  set_time_limit(120s)
+  tab = open_finished("")
+  expect well_exports(tab).is_empty()
+  give(tab, "Water level", "37")
+  expect well_exports(tab) == [well_picture, "Well (CSV)"]
+  give(tab, "Water level", "37.01")
+  expect well_exports(tab).is_empty()
+}
+
+test "a printout has any design, with both of its warnings and without its fields" {
+  set_time_limit(120s)
+  tab = open_tab("/")
+  tab.set_printing(true)
+  expect not tab.is_visible(css(".well-design"))
+
+  tab.set_printing(false)
+  mark(tab, "Erase", 48)
+  give(tab, "Water level", "20")
+  give(tab, "Screen on hand", "4")
+  expect tab.is_visible(css(".entries")) and not tab.is_visible(css(".given"))
+  tab.set_printing(true)
+  expect tab.texts(css(".well-design p")) == [
+    "Water level: 20.00 m. Screen on hand: 4 m.",
+    "Draft: 1 unjudged break.",
+    uncovered,
+    "Order 4 m of screen and 35 m of plain casing.",
+  ]
+  expect tab.texts(css("#well .warning-line")) == ["Draft: 1 unjudged break.", uncovered]
+  expect tab.texts(css(".parts li")).size == 10 and not tab.is_visible(css(".entries"))
 }

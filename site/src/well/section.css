@@ -8,3 +8,13 @@ h2 { margin: 0; font-size: 1rem }
 .parts { flex: 1 1 14rem; max-width: 28rem; margin: 0; padding: 0; list-style: none }
 .parts li { display: flex; justify-content: space-between; gap: 1rem; padding-block: 0.3rem; border-bottom: 1px solid var(--border) }
 .parts .first { margin-top: 1rem }
+
+.given { display: none; margin: 0 }
+
+/* A well gets a sheet of its own, to hand to the drillers. */
+@media print {
+  .undesigned { display: none }
+  .given { display: block }
+  .well-design:has(.well) { break-before: page }
+  .parts li { padding-block: 0.15rem; break-inside: avoid }
+}

@@ -8,9 +8,10 @@ import ./entries { Entries }
 import ./picture { Picture }
 
 pub view WellSection() {
-  <section class="well-design" aria-label="Well design">
+  <section class="well-design" class.undesigned={logbook.design is none} aria-label="Well design">
     <h2>"Well design"</h2>
     <Entries key={logbook.open_id}/>
+    if logbook.design is some(design) { <Given water_level={design.water_level}/> }
     <div class="notes" role="status">
       if logbook.design is some(design) { <Notes design={design}/> } else { <Missing/> }
     </div>
@@ -27,6 +28,14 @@ pub view WellSection() {
       </div>
     }
   </section>
+}
+
+// On paper, this takes the place of the two fields.
+view Given(water_level: Int) {
+  <p class="given">
+    "Water level: {meters(water_level)} m. Screen on hand: "
+    if logbook.hole.screen_on_hand is some(lengths) { "{lengths} m." } else { "no limit." }
+  </p>
 }
 
 view Missing() {
