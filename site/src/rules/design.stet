@@ -1,21 +1,91 @@
 // All that the page reports about a hole's well.
-import ./depth_log { DepthLog }
+import ./depth_log { DepthLog, log_of }
 import ./hole { Hole }
 import ./lengths { Depth }
-import ./screens { Screening, meter_span, screening_of }
-import ./well { Well, well_for }
+import ./screens { Screening, is_screening_of, meter_span, screening_of, wants }
+import ./well {
+  Well, casing_in, is_well_for, pump_is_above_the_screens, screen_in, stacked_parts_tile, well_for,
+}
 import ./zones { Zone }
 
 // There's no well if no meter is screened.
 pub data Design { water_level: Depth, screening: Screening, well: Well? }
 
+// The pump is in plain casing, at least 2 m under water, and above every screen.
+spec fn is_pump_safe(well: Well, water_level: Int) -> Bool {
+  well.pump >= water_level + 200
+    and well.pipe.any(it => it.material == :plain and it.depths.from < well.pump < it.depths.to)
+    and every it in well.pipe { it.material != :screen or well.pump < it.depths.from }
+}
+
+// All of every screen is on a wanted meter, at least 10 m deep, with gravel around it.
+spec fn are_screens_sound(log: DepthLog, well: Well) -> Bool {
+  every screen in well.pipe {
+    if screen.material == :screen {
+      every depth in screen.depths.from..screen.depths.to {
+        depth >= 1000
+          and wants(log, depth / 100)
+          and well.fill.any(it => it.material == :gravel and it.depths.has(depth))
+      }
+    }
+  }
+}
+
+// Every depth of the pipe has exactly one part and one fill.
+spec fn is_whole(well: Well) -> Bool {
+  well.pipe.size > 0 and every depth in 0..well.pipe[well.pipe.size - 1].depths.to {
+    well.pipe.count(it => it.depths.has(depth)) == 1
+      and well.fill.count(it => it.depths.has(depth)) == 1
+  }
+}
+
 // It takes a water level and a log to make a design.
 pub fn design_of(hole: Hole, log: DepthLog) -> Design? {
+  claim never panics
+  claim (result is none) == (hole.water_level is none or log.runs.is_empty())
+
+  // The design follows the owner's rules.
+  claim if result is some(design) {
+    screens = design.screening.screens
+    hole.water_level == design.water_level
+      and is_screening_of(log, design.water_level, hole.screen_on_hand, design.screening)
+      and match design.well {
+        some(well) => is_well_for(screens, log.column.top + log.column.slices.size, well)
+        none => screens.is_empty()
+      }
+  }
+
+  // Whatever those rules say, no well does any of these harms.
+  claim if result?.well is some(well) {
+    hole.water_level is some(level) and is_pump_safe(well, level)
+  }
+
+  claim if result?.well is some(well) { are_screens_sound(log, well) }
+  claim if result?.well is some(well) { is_whole(well) }
+
+  // What's ordered is whole meters that add up to the pipe, with no more screen than is on hand.
+  claim if result?.well is some(well) {
+    (screen, casing) = (screen_in(well.pipe), casing_in(well.pipe))
+    screen + casing == well.pipe[well.pipe.size - 1].depths.to
+      and screen % 100 == 0
+      and casing % 100 == 0
+      and if hole.screen_on_hand is some(most) { screen <= 100 * most }
+  }
+
   water_level = try hole.water_level
   if log.runs.is_empty() { return none }
   screening = screening_of(log, water_level, hole.screen_on_hand)
   if screening.screens.is_empty() { return Design { water_level, screening, well: none } }
-  Design { water_level, screening, well: well_for(screening.screens, log.column.depths().to) }
+  well = well_for(screening.screens, log.column.depths().to)
+  proof stacked_parts_tile(well.pipe, well.pipe[well.pipe.size - 1].depths.to)
+  proof stacked_parts_tile(well.fill, well.fill[3].depths.to)
+  proof pump_is_above_the_screens(screening.screens, log.column.top + log.column.slices.size, well)
+  Design { water_level, screening, well }
+}
+
+// The screens are chosen among the first 300 meters, and no hole wants any other.
+pub proof fn no_wanted_meter_is_missed(hole: Hole, meter: Int) {
+  claim if log_of(hole) returns log and wants(log, meter) { 0 <= meter < 300 }
 }
 
 // How many of a zone's fractures are behind a screen.

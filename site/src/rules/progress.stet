@@ -91,6 +91,11 @@ pub fn caution(hole: Hole) -> Text? {
 
 // The warnings that a well's design carries. Core outside the log could hold a better zone.
 pub fn design_cautions(hole: Hole) -> List<Text> {
+  spec blocks = hole.core.blocks
+  spec is_covered = blocks.is_empty()
+    or (hole.blocks.has(blocks[0].at) and hole.blocks.has(blocks[blocks.size - 1].at))
+  claim result.size == Int(not is_final(hole)) + Int(not is_covered)
+
   var words = List<Text>()
   if caution(hole) is some(draft) { words.push(draft) }
   ends = [hole.core.blocks.first(), hole.core.blocks.last()]

@@ -52,7 +52,8 @@ pub fn logged_hole() -> Hole {
   hole
 }
 
-// Six trays that are stretched down to 300 m, with every break natural, and a loss at every `step`th.
+// Six trays that are stretched down to 300 m, with every break natural, and a loss at every
+// `step`th.
 pub fn stretched_hole(step: Size) -> Hole {
   core = drill(:basement, 6, 22)
   var hole = Hole(core)

@@ -1,6 +1,8 @@
 // The pipe, the fill around it and the pump, which all follow from where the screens are.
 import ./lengths { Span }
-import ./screens { Meter, meter_span }
+import ./screens { Meter, is_top_down, meter_span }
+
+part proofs/well
 
 const sump_length = 100
 const cement_length = 600
@@ -28,39 +30,110 @@ pub data Well { pipe: List<Part>, fill: List<Part>, pump: Int }
 // The length of pipe to buy. The sump is made of plain casing.
 pub data Order { screen: Int, plain: Int }
 
-fn part(material: Material, from: Int, to: Int) -> Part {
+fn part_of(material: Material, from: Int, to: Int) -> Part {
   Part { depths: Span { from, to }, material }
 }
 
+// The parts go from the ground to `bottom`. Each begins where the last ended, and differs from it.
+pub spec fn are_stacked(parts: [Part], bottom: Int) -> Bool {
+  parts.size > 0
+    and parts[0].depths.from == 0
+    and parts[parts.size - 1].depths.to == bottom
+    and every it in parts { it.depths.from < it.depths.to }
+    and every i in 1..parts.size {
+      parts[i - 1].depths.to == parts[i].depths.from and parts[i - 1].material != parts[i].material
+    }
+}
+
+// What each depth of the pipe should be.
+spec fn pipe_at(screens: [Meter], depth: Int) -> Material {
+  if any meter in screens { 100 * meter <= depth < 100 * meter + 100 } { return :screen }
+  if every meter in screens { 100 * meter < depth } { :sump } else { :plain }
+}
+
+pub spec fn is_pipe_for(screens: [Meter], pipe: [Part]) -> Bool {
+  screens.size > 0
+    and are_stacked(pipe, 100 * screens[screens.size - 1] + 200)
+    and every it in pipe {
+      every depth in it.depths.from..it.depths.to { it.material == pipe_at(screens, depth) }
+    }
+}
+
+pub spec fn is_well_for(screens: [Meter], log_bottom: Int, well: Well) -> Bool {
+  if not is_pipe_for(screens, well.pipe) { return false }
+  (first, last) = (screens[0], screens[screens.size - 1])
+  [cement, backfill, clay, gravel] = well.fill else return false
+  well.pump == 100 * (first - 1)
+    and are_stacked(well.fill, max(log_bottom, 100 * (last + 2)))
+    and cement.material == :cement
+    and cement.depths.to == 600
+    and backfill.material == :backfill
+    and clay.material == :clay
+    and clay.depths.length() == 100
+    and gravel.material == :gravel
+    and gravel.depths.from == 100 * (first - 2)
+}
+
+pub spec fn screen_in(pipe: [Part]) -> Int {
+  pipe.sum(it => if it.material == :screen { it.depths.to - it.depths.from } else { 0 })
+}
+
+pub spec fn casing_in(pipe: [Part]) -> Int {
+  pipe.sum(it => if it.material != :screen { it.depths.to - it.depths.from } else { 0 })
+}
+
 fn pipe_for(screens: [Meter]) -> List<Part> {
+  proved require screens.size > 0 and screens[0] > 0 and is_top_down(screens)
+  claim is_pipe_for(screens, result)
+  claim screen_in(result) == 100 * screens.size
+  claim screen_in(result) + casing_in(result) == result[result.size - 1].depths.to
+
   var pipe = List<Part>(), end = 0
-  for meter in screens {
+  for done, meter in screens {
+    invariant end == if done == 0 { 0 } else { 100 * screens[done - 1] + 100 }
+    invariant if done == 0 {
+      pipe.is_empty()
+    } else {
+      are_stacked(pipe, end) and pipe[pipe.size - 1].material == :screen
+    }
+
+    invariant every it in pipe {
+      every depth in it.depths.from..it.depths.to { it.material == pipe_at(screens, depth) }
+    }
+
+    invariant screen_in(pipe) == 100 * done and screen_in(pipe) + casing_in(pipe) == end
+
     span = meter_span(meter)
     if span.from == end {
       pipe[pipe.size - 1].depths.to = span.to
     } else {
-      pipe.push(part(:plain, end, span.from))
-      pipe.push(part(:screen, span.from, span.to))
+      pipe.push(part_of(:plain, end, span.from))
+      pipe.push(part_of(:screen, span.from, span.to))
     }
 
     end = span.to
   }
 
-  pipe.push(part(:sump, end, end + sump_length))
+  pipe.push(part_of(:sump, end, end + sump_length))
   pipe
 }
 
 // `screens` is from the top down, and `log_bottom` is how deep the hole is known to go.
 pub fn well_for(screens: [Meter], log_bottom: Int) -> Well {
+  proved require screens.size > 0 and screens[0] >= 10 and is_top_down(screens)
+  claim is_well_for(screens, log_bottom, result)
+  claim screen_in(result.pipe) == 100 * screens.size
+  claim screen_in(result.pipe) + casing_in(result.pipe) == result.pipe_length()
+
   pipe = pipe_for(screens)
   first_screen = meter_span(screens[0]).from
   gravel_top = first_screen - gravel_rise
   clay_top = gravel_top - clay_length
   fill: List<Part> = [
-    part(:cement, 0, cement_length),
-    part(:backfill, cement_length, clay_top),
-    part(:clay, clay_top, gravel_top),
-    part(:gravel, gravel_top, max(log_bottom, pipe[pipe.size - 1].depths.to)),
+    part_of(:cement, 0, cement_length),
+    part_of(:backfill, cement_length, clay_top),
+    part_of(:clay, clay_top, gravel_top),
+    part_of(:gravel, gravel_top, max(log_bottom, pipe[pipe.size - 1].depths.to)),
   ]
   Well { pipe, fill, pump: first_screen - pump_rise }
 }
@@ -68,6 +141,8 @@ pub fn well_for(screens: [Meter], log_bottom: Int) -> Well {
 pub fn Well.pipe_length(self) -> Int { @pipe[@pipe.size - 1].depths.to }
 
 pub fn Well.order(self) -> Order {
+  claim result.screen == screen_in(@pipe) and result.plain == casing_in(@pipe)
+
   Order {
     screen: @pipe.sum(it => if it.material == :screen { it.depths.length() } else { 0 }),
     plain: @pipe.sum(it => if it.material == :screen { 0 } else { it.depths.length() }),

@@ -33,12 +33,7 @@ pub view Shaft(ruler: Ruler, well: Well, water_level: Int, zones: [Zone]) {
 
   <defs>
     for material in Material.all {
-      <pattern
-        id="material-{Int(material)}"
-        width="8"
-        height="8"
-        patternUnits="userSpaceOnUse"
-      >
+      <pattern id="material-{Int(material)}" width="8" height="8" patternUnits="userSpaceOnUse">
         <rect width="8" height="8" fill={color_of(material)}/>
         <path d={marks_of(material)} fill="none" stroke="black" stroke-opacity="0.6"/>
       </pattern>

@@ -1,0 +1,23 @@
+// What follows from a well's parts being stacked one on another.
+part of well
+
+pub proof fn stacked_parts_tile(parts: [Part], bottom: Int) {
+  require are_stacked(parts, bottom)
+  claim every it in parts { 0 <= it.depths.from and it.depths.to <= bottom }
+  claim every depth in 0..bottom { parts.count(it => it.depths.has(depth)) == 1 }
+
+  last = parts.size - 1
+  if last > 0 { stacked_parts_tile(parts[..last], parts[last].depths.from) }
+  prove parts == parts[..last] + [parts[last]]
+}
+
+pub proof fn pump_is_above_the_screens(screens: [Meter], log_bottom: Int, well: Well) {
+  require is_top_down(screens) and is_well_for(screens, log_bottom, well) and screens[0] >= 10
+  claim well.pipe[0].material == :plain and well.pipe[0].depths.to >= 100 * screens[0]
+  claim every it in well.pipe { it.material != :screen or 100 * screens[0] <= it.depths.from }
+
+  prove every it in well.pipe { it.material == pipe_at(screens, it.depths.from) }
+  prove every depth in 0..100 * screens[0] { pipe_at(screens, depth) == :plain }
+  prove well.pipe.size > 1
+  prove well.pipe[1].material == pipe_at(screens, well.pipe[0].depths.to)
+}
