@@ -78,7 +78,6 @@ pub fn design_of(hole: Hole, log: DepthLog) -> Design? {
   if screening.screens.is_empty() { return Design { water_level, screening, well: none } }
   well = well_for(screening.screens, log.column.depths().to)
   proof stacked_parts_tile(well.pipe, well.pipe[well.pipe.size - 1].depths.to)
-  proof stacked_parts_tile(well.fill, well.fill[3].depths.to)
   proof pump_is_above_the_screens(screening.screens, log.column.top + log.column.slices.size, well)
   Design { water_level, screening, well }
 }

@@ -77,13 +77,13 @@ fn is_wanted(log: DepthLog, meter: Meter) -> Bool {
   claim result == wants(log, meter)
 
   span = meter_span(meter)
-  log.layers.any(
-    layer => layer.fill == :missing
-      and max(layer.depths.from, span.from) < min(layer.depths.to, span.to)
-  )
-    or log.fractures.any(it => {
-      span.has(it.depth) and log.zones.any(zone => zone.depths.from <= it.depth <= zone.depths.to)
-    })
+  has_loss = log.layers.any(it => {
+    it.fill == :missing and max(it.depths.from, span.from) < min(it.depths.to, span.to)
+  })
+
+  has_loss or log.fractures.any(it => {
+    span.has(it.depth) and log.zones.any(zone => zone.depths.from <= it.depth <= zone.depths.to)
+  })
 }
 
 // The meter whose rank is lowest has the first call on the screen.
@@ -114,8 +114,18 @@ pub fn screening_of(log: DepthLog, water_level: Depth, on_hand: ScreenOnHand?) -
   }
 
   kept.truncate(on_hand else usable.size)
+  screens = kept.sorted()
+
+  // The prover can find these by itself, but only after a long search.
+  prove is_top_down(screens)
+  prove every other in usable {
+    kept.has(other) or every meter in kept { beats(log, meter, other) }
+  }
+
+  prove every meter in usable { screens.has(meter) == kept.has(meter) }
+  prove every meter in screens { kept.has(meter) and usable.has(meter) }
   Screening {
-    screens: kept.sorted(),
+    screens,
     too_shallow: wanted.size - usable.size,
     lacking_screen: usable.size - kept.size,
   }

@@ -8,7 +8,6 @@ pub proof fn stacked_parts_tile(parts: [Part], bottom: Int) {
 
   last = parts.size - 1
   if last > 0 { stacked_parts_tile(parts[..last], parts[last].depths.from) }
-  prove parts == parts[..last] + [parts[last]]
 }
 
 pub proof fn pump_is_above_the_screens(screens: [Meter], log_bottom: Int, well: Well) {
@@ -17,7 +16,4 @@ pub proof fn pump_is_above_the_screens(screens: [Meter], log_bottom: Int, well: 
   claim every it in well.pipe { it.material != :screen or 100 * screens[0] <= it.depths.from }
 
   prove every it in well.pipe { it.material == pipe_at(screens, it.depths.from) }
-  prove every depth in 0..100 * screens[0] { pipe_at(screens, depth) == :plain }
-  prove well.pipe.size > 1
-  prove well.pipe[1].material == pipe_at(screens, well.pipe[0].depths.to)
 }
