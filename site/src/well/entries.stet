@@ -1,4 +1,5 @@
 // The two things that the technician gives for a design.
+import widgets/shortcuts
 import ../logbook
 import ../rules/hole { ScreenOnHand }
 import ../rules/lengths { max_depth, meters, read_meters }
@@ -47,6 +48,19 @@ pub view Entries() {
 // After a refusal, the field goes back to what the design still goes by.
 view Entry(field: Field, saved: Text) {
   var refused: Text? = none
+  var is_typing = false
+
+  // A field keeps these keys for its own text, which is no use once its entry has been taken.
+  fn undo_or_redo(event: KeyEvent) {
+    if @is_typing { return }
+    match shortcuts.keys_of(event) {
+      some("mod+z") => logbook.undo()
+      some("mod+shift+z") => logbook.redo()
+      else => return
+    }
+
+    event.prevent_default()
+  }
 
   task forget_refusal {
     restart on saved
@@ -54,7 +68,7 @@ view Entry(field: Field, saved: Text) {
     @refused = none
   }
 
-  <div>
+  <div on.input={@is_typing = true} on.change={@is_typing = false} on.keydown={undo_or_redo(event)}>
     <label>
       {field.label}
       <span class="input">

@@ -34,6 +34,18 @@ test "each entry is one step of undo, among the marks" {
   expect given(tab) == ["20.00", "12"]
 }
 
+test "the keys undo an entry from within its field, but not while another is being typed" {
+  tab = open_tab("/")
+  for typed in ["20", "25"] { give(tab, "Water level", typed) }
+  tab.press("ctrl+z")
+  expect given(tab) == ["20.00", ""]
+  tab.press("ctrl+shift+z")
+  expect given(tab) == ["25.00", ""]
+  tab.type("Screen on hand", "3")
+  tab.press("ctrl+z")
+  expect tab.value("Water level") == "25.00" and tab.is_disabled("Redo")
+}
+
 test "a bad entry is refused with a message, which goes once the field changes" {
   tab = open_tab("/")
   give(tab, "Water level", "0")
