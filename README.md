@@ -1,6 +1,6 @@
 # Rock Core Logger
 
-A web page for logging drill core at a village well. Mark generated trays of core, and it turns positions in the trays into depths, works out how much of each drilling run was recovered and how fractured it is, and draws a column with the zones where water might enter.
+A web page for logging drill core at a village well. Mark generated trays of core, and it turns positions in the trays into depths, works out how much of each drilling run was recovered and how fractured it is, and draws a column with the zones where water might enter. Give it the water level, and it designs the well.
 
 It's written in Stet, whose pages are experimental, and has been tried only in Chromium. There's no server, and holes are saved in the browser.
 
@@ -26,8 +26,9 @@ The page opens on an example with two runs left to log. **Next to log** leads th
 2. **A rock:** click a piece, or drag along the core.
 3. **Natural, Stained or Drill:** click a break, or drag across several. The lens shows what to look for.
 4. **Loss:** click a gap to put the run's missing core there, and again to give it a length.
+5. **Well design,** under the runs: give the water level, and the screen on hand if that's limited.
 
-**Check my marks** compares your log with what the generator put in the core. **New hole** drills up to six trays in one of three kinds of ground. **Export** gives a picture, CSV sheets or a printed report. **Guide** lists the keys. While they're in use, a yellow cursor shows their place on the tray, and a white outline shows what Enter would mark.
+**Check my marks** compares your log with what the generator put in the core. **New hole** drills up to six trays in one of three kinds of ground. **Export** gives pictures, CSV sheets or a printed report. **Guide** lists the keys. While they're in use, a yellow cursor shows their place on the tray, and a white outline shows what Enter would mark.
 
 ## Drafts
 
@@ -57,7 +58,9 @@ Pipe comes in 1 m lengths, with joints at whole meters from the ground. A fractu
 5. The pump is 1 m above the first screen.
 6. Cement goes from the ground to 6 m. Gravel goes from 2 m above the first screen to the bottom of the log or the pipe, whichever is deeper. On the gravel is 1 m of clay, and the rest is backfill.
 
-With no meter screened there's no well, and nothing of it to export.
+With no meter screened there's no well, and it has no picture or sheet. A printed report still says so, and what was left out. A report without a design leaves the section out.
+
+The drawing is to scale, except that a stretch of over 4 m in which nothing begins or ends is drawn as 4 m, with a break across it. It grows until every part and zone has its label, so a very long one runs over several sheets of paper.
 
 A design carries the log's draft warning. It has one of its own if the hole's first or last block is unmarked, which doesn't make the log a draft. Either shows in the well's picture and in print, and puts "draft" in the names of that picture and the Well sheet.
 
@@ -67,7 +70,7 @@ With one tab, a reload opens the hole that was open. A saved hole is never overw
 
 - Each is checked as it's read: its core has to be in order, its marks in place, and its blocks far enough apart. One that fails is left in the browser, and the page says that it couldn't be read. It can't be downloaded or deleted.
 - If the browser refuses a read, the page says so. With no hole to show, it shows the example, and marks on that are saved as a separate hole. If that's left untouched, a reload that can read goes back to the hole that was open before.
-- If another tab has saved too, the holes that this one shows may be out of date. It then refuses to mark or rename them until it can read again.
+- If another tab has saved too, the holes that this one shows may be out of date. It then refuses to mark, rename or otherwise change them until it can read again.
 
 ## The rules
 
@@ -93,6 +96,17 @@ And these of drafts:
 - A log has a warning exactly when it has a misread block, a skipped block, an unplaced gap or an unjudged break. Which breaks need judging is only tested, as are the warning's words and counts, and where it's shown.
 - A draft always has something left to log. That the page says "All logged" only when nothing is left is tested.
 
+And these of the well, from `design_of` in site/src/rules/design.stet, which never panics:
+
+- There's a design exactly when there's a log and a water level. Its screens, pipe, fill and pump follow the six rules above, and it counts the meters that were left out for each reason.
+- The pump is in plain casing, at least 2 m under water, and above every screen.
+- Every screen is on a wanted meter, at least 10 m deep, with gravel around it, and no more is used than is on hand.
+- Every depth of the pipe has exactly one part and one fill, and the order adds up to its length.
+- A design has one warning if the log is a draft, and one if the first or last block is unmarked. Their words are only tested.
+- No tool changes the water level or the screen on hand, and neither of those changes a mark or the log.
+
+Reading the two entries, the count on a zone's card, when to drill on, and putting the design into words, a list, a picture and a sheet are only tested.
+
 Nothing outside site/src/rules is proved. Tests cover the pointer, touch and the keys, undo, saving, two tabs at once, and what the page draws and exports. What's counted as left to log and **Check my marks** are only tested too, as is that the generator always makes a core.
 
 A page test can't make the browser refuse a read, so test/refused_read.py does, by making IndexedDB's reads throw in Chromium while its writes still work. Other ways of refusing are untested, such as storage that won't open at all, or a read that fails partway.
@@ -111,6 +125,6 @@ A page test can't make the browser refuse a read, so test/refused_read.py does, 
 
 ## The code
 
-In site/src, rules/ has all that's proved, with no vars or views. Read core, hole, runs and depth_log first. The lemmas in rules/proofs can be skipped. logbook.stet has what's saved, and bench.stet the tool and the drag. tray/ and chart/ draw the two pictures.
+In site/src, rules/ has all that's proved, with no vars or views. Read core, hole, runs and depth_log first, and then screens, well and design. The lemmas in rules/proofs can be skipped. logbook.stet has what's saved, and bench.stet the tool and the drag. tray/ and chart/ draw the core and the log, and well/ has the design's section and its picture.
 
-It uses Stet's look, data_table, undo, dialog, menus, tabs, toasts, tooltips, shortcuts and icons. Two parts that might fit were left out. extra/zoomable pans by dragging, and here a drag marks the core. extra/panes fills a fixed frame, while this page scrolls and sizes the log by the window's height.
+It uses Stet's look, data_table, undo, dialog, menus, tabs, toasts, tooltips, shortcuts and icons. Two parts that might fit were left out. extra/zoomable pans by dragging, and here a drag marks the core. extra/panes fills a fixed frame, while this page scrolls and sizes the log by the window's height. The well's parts are a plain list and not a data_table, since they have one order, and have to print whole however many there are.

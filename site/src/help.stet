@@ -24,6 +24,11 @@ pub view Help(on.close) {
       <li>
         <b>"Place the missing core. "</b>"Until you do, it's taken to be at the bottom of its run."
       </li>
+      <li>
+        <b>"Give the water level. "</b>
+        "Well design then puts screen on the zones and the lost core that are deep enough, and places "
+        "the seal and the pump."
+      </li>
     </ol>
     <h3>"Reading the log"</h3>
     <ul>
