@@ -88,6 +88,9 @@ def give_water_level(tab):
     tab.call("Input.insertText", text="20")
     tab.run("document.activeElement.blur()")
 
+    # Typing scrolls down to the field, and a mark needs the tray in the window.
+    tab.run("scrollTo(0, 0)")
+
 
 CHANGES = [
     lambda tab: tab.mark(THIRD),
