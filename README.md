@@ -10,6 +10,10 @@ It's written in Stet, whose pages are experimental, and has been tried only in C
     stet test --scripts # also runs test/, which needs Python 3
     stet release        # writes the site to site/dist
 
+## A question for the owner
+
+**What should happen to a pump depth that isn't safe?** The pump must always be in plain casing, at least 2 m under water, and above every screen. A depth that she gives can break that, at once or after a new mark or water level. For now the rule wins: her entry is kept, the pump goes 1 m above the first screen, and a warning gives the depths that would do. It could instead go to the nearest safe depth, or make the design a draft.
+
 ## What the owner has decided
 
 - A zone is three or more fractures, each within 15 cm of core of the next, and no loss splits it. The most shattered rock is what washes away, and a misread block has a warning.
@@ -17,6 +21,8 @@ It's written in Stet, whose pages are experimental, and has been tried only in C
 - A sliver ground away at the bottom of a run stays "Lost, not placed", and doesn't make a draft.
 - A run can't recover more than its length.
 - There's no backup for now. A hole's marks are only in this browser, and no export can be read back in.
+- "Drill on to 301.00 m." is right for a screen at 299–300 m. The limit of 300 m is on what's typed.
+- A wrong or false loss makes no draft, even where it moves a screen. That's her judgment, like the cause of a break.
 
 ## Using it
 
@@ -26,7 +32,7 @@ The page opens on an example with two runs left to log. **Next to log** leads th
 2. **A rock:** click a piece, or drag along the core.
 3. **Natural, Stained or Drill:** click a break, or drag across several. The lens shows what to look for.
 4. **Loss:** click a gap to put the run's missing core there, and again to give it a length.
-5. **Well design,** under the runs: give the water level, and the screen on hand if that's limited.
+5. **Well design,** under the runs: give the water level, the screen on hand if that's limited, and a pump depth if you'd like to choose it.
 
 **Check my marks** compares your log with what the generator put in the core. **New hole** drills up to six trays in one of three kinds of ground. **Export** gives pictures, CSV sheets or a printed report. **Guide** lists the keys. While they're in use, a yellow cursor shows their place on the tray, and a white outline shows what Enter would mark.
 
@@ -47,7 +53,7 @@ Unnamed rock doesn't make a draft. Nor does a wrong name, cause or length of los
 
 ## The well
 
-**Well design** follows the marks, once there's a log and a water level. That's the deepest that the water falls, while pumping in the dry season. The screen on hand is whole meters from 1 to 99, or blank for no limit. Both are saved with the hole, and covered by undo. An entry is taken at Enter, or on leaving its field. A bad one is refused, and the field goes back to what it had.
+**Well design** follows the marks, once there's a log and a water level. That's the deepest that the water falls, while pumping in the dry season. The screen on hand is whole meters from 1 to 99, or blank for no limit. The pump depth is typed like the water level, to the centimeter, and may be blank too. All three can be given before there's a design, are saved with the hole, and are covered by undo. An entry is taken at Enter, or on leaving its field. A bad one is refused, and the field goes back to what it had.
 
 Pipe comes in 1 m lengths, with joints at whole meters from the ground. A fracture on a joint belongs to the meter below.
 
@@ -55,12 +61,14 @@ Pipe comes in 1 m lengths, with joints at whole meters from the ground. A fractu
 2. A wanted meter is too shallow if its top is less than 10 m deep, or less than 3 m below the water level.
 3. The other wanted meters are screen. If there's too little on hand, it goes to those with the most fractures, in a zone or not, then the most stained, then the deepest.
 4. The pipe ends with 1 m of sump below the last screen. The rest is plain casing, and the sump is ordered as that.
-5. The pump is 1 m above the first screen.
+5. The pump is at the pump depth. If that's blank or isn't safe, it's 1 m above the first screen.
 6. Cement goes from the ground to 6 m. Gravel goes from 2 m above the first screen to the bottom of the log or the pipe, whichever is deeper. On the gravel is 1 m of clay, and the rest is backfill.
+
+The pump is always in plain casing, at least 2 m under water, and above every screen. So a pump depth is safe from 2 m below the water level to 1 cm above the first screen. One that isn't stays in its field, and is used as soon as the marks and the other entries allow it. Until then the section and the printed report have a warning, which doesn't make a draft. The drawing, the list and the Well sheet always give the pump the same depth, and the pump depth changes nothing else in the design or the log.
 
 With no meter screened there's no well, and it has no picture or sheet. A printed report still says so, and what was left out. A report without a design leaves the section out.
 
-The drawing is to scale, except that a stretch of over 4 m in which nothing begins or ends is drawn as 4 m, with a break across it. It grows until every part and zone has its label, so a very long one runs over several sheets of paper.
+The drawing is to scale, except that a stretch of over 4 m in which nothing begins or ends is drawn as 4 m, with a break across it. The pump ends a stretch, so no break hides it. The drawing grows until every part and zone has its label, so a very long one runs over several sheets of paper.
 
 A design carries the log's draft warning. It has one of its own if the hole's first or last block is unmarked, which doesn't make the log a draft. Either shows in the well's picture and in print, and puts "draft" in the names of that picture and the Well sheet.
 
