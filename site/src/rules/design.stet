@@ -4,18 +4,19 @@ import ./hole { Hole }
 import ./lengths { Depth }
 import ./screens { Screening, is_screening_of, meter_span, screening_of, wants }
 import ./well {
-  Well, casing_in, is_well_for, pump_is_above_the_screens, screen_in, stacked_parts_tile, well_for,
+  Well, casing_in, is_well_for, pump_for, pump_is_above_the_screens, screen_in, stacked_parts_tile,
+  well_for,
 }
 import ./zones { Zone }
 
 // There's no well if no meter is screened.
 pub data Design { water_level: Depth, screening: Screening, well: Well? }
 
-// The pump is in plain casing, at least 2 m under water, and above every screen.
-spec fn is_pump_safe(well: Well, water_level: Int) -> Bool {
-  well.pump >= water_level + 200
-    and well.pipe.any(it => it.material == :plain and it.depths.from < well.pump < it.depths.to)
-    and every it in well.pipe { it.material != :screen or well.pump < it.depths.from }
+// A pump at this depth is in plain casing, at least 2 m under water, and above every screen.
+spec fn is_pump_safe(well: Well, water_level: Int, pump: Int) -> Bool {
+  pump >= water_level + 200
+    and well.pipe.any(it => it.material == :plain and it.depths.from < pump < it.depths.to)
+    and every it in well.pipe { it.material != :screen or pump < it.depths.from }
 }
 
 // All of every screen is on a wanted meter, at least 10 m deep, with gravel around it.
@@ -55,9 +56,17 @@ pub fn design_of(hole: Hole, log: DepthLog) -> Design? {
       }
   }
 
+  // The pump is where she'd like it whenever that's safe, and otherwise 1 m above the first screen.
+  claim if result is some(design) and design.well is some(well) {
+    well.pump == match hole.pump_depth {
+      some(depth) if is_pump_safe(well, design.water_level, depth) => depth
+      else => 100 * (design.screening.screens[0] - 1)
+    }
+  }
+
   // Whatever those rules say, no well does any of these harms.
   claim if result?.well is some(well) {
-    hole.water_level is some(level) and is_pump_safe(well, level)
+    hole.water_level is some(level) and is_pump_safe(well, level, well.pump)
   }
 
   claim if result?.well is some(well) { are_screens_sound(log, well) }
@@ -76,7 +85,8 @@ pub fn design_of(hole: Hole, log: DepthLog) -> Design? {
   if log.runs.is_empty() { return none }
   screening = screening_of(log, water_level, hole.screen_on_hand)
   if screening.screens.is_empty() { return Design { water_level, screening, well: none } }
-  well = well_for(screening.screens, log.column.depths().to)
+  pump = pump_for(water_level, screening.screens[0], hole.pump_depth)
+  well = well_for(screening.screens, log.column.depths().to, pump)
   proof stacked_parts_tile(well.pipe, well.pipe[well.pipe.size - 1].depths.to)
   proof pump_is_above_the_screens(screening.screens, log.column.top + log.column.slices.size, well)
   Design { water_level, screening, well }

@@ -26,6 +26,8 @@ pub type Hole {
   pub readonly water_level: Depth? = none,
   // With none, there's no limit.
   pub readonly screen_on_hand: ScreenOnHand? = none,
+  // Where she'd like the pump. It's kept even while the design can't put it there.
+  pub readonly pump_depth: Depth? = none,
 } where rocks.size == core.rocks.size
   claim @core.is_well_laid()
   // Each mark is on a thing of its own kind, and so lies within the core.
@@ -62,7 +64,7 @@ pub fn Hole.new(take core: Core) -> Hole {
   require core.is_well_laid()
   claim result.core == old core and every name in result.rocks { name is none }
   claim result.blocks.is_empty() and result.breaks.is_empty() and result.losses.is_empty()
-  claim result.water_level is none and result.screen_on_hand is none
+  claim result.water_level is none and result.screen_on_hand is none and result.pump_depth is none
 
   rocks: List<Rock?> = List.filled(core.rocks.size, none)
   Hole { core, blocks: Map(), rocks, breaks: Map(), losses: Map() }
@@ -180,6 +182,12 @@ pub fn Hole.set_screen_on_hand(edit self, lengths: ScreenOnHand?) {
   claim identical(self, Hole { ..old self, screen_on_hand: lengths })
 
   @screen_on_hand = lengths
+}
+
+pub fn Hole.set_pump_depth(edit self, depth: Depth?) {
+  claim identical(self, Hole { ..old self, pump_depth: depth })
+
+  @pump_depth = depth
 }
 
 // Whether the break at a position counts as a fracture.

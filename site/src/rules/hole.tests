@@ -80,3 +80,9 @@ test "a saved hole is refused if its water level or its screen on hand is out of
   bad = each(`"water_level":-1,`, `"water_level":30001,`, `"screen_on_hand":0,`)
   expect not is_readable_with(`"losses":`, bad + `"losses":`)
 }
+
+test "a saved hole is refused if its pump depth is out of range" {
+  expect is_readable_with(`"losses":`, each(`"pump_depth":0,`, `"pump_depth":30000,`) + `"losses":`)
+  bad = each(`"pump_depth":-1,`, `"pump_depth":30001,`)
+  expect not is_readable_with(`"losses":`, bad + `"losses":`)
+}

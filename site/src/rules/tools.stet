@@ -127,6 +127,7 @@ pub fn apply(edit hole: Hole, tool: Tool, target: Target) {
   // A tool changes no mark but those in the target, which is what the page outlined.
   claim hole.core == old hole.core
   claim hole.water_level == old hole.water_level and hole.screen_on_hand == old hole.screen_on_hand
+  claim hole.pump_depth == old hole.pump_depth
   claim every at: Size {
     hole.blocks.get(at)
       == if tool == :eraser and target.blocks.has(at) { none } else { (old hole).blocks.get(at) }

@@ -1,5 +1,5 @@
-// The pipe, the fill around it and the pump, which all follow from where the screens are.
-import ./lengths { Span }
+// The pipe and the fill around it, which follow from where the screens are, and the pump.
+import ./lengths { Depth, Span }
 import ./screens { Meter, is_top_down, meter_span }
 
 part proofs/well
@@ -8,9 +8,12 @@ const sump_length = 100
 const cement_length = 600
 const clay_length = 100
 
-// How far above the first screen the pump is, and the gravel begins.
+// How far above the first screen the pump is by default, and the gravel begins.
 const pump_rise = 100
 const gravel_rise = 200
+
+// The pump is at least this far under water.
+pub const pump_cover = 200
 
 pub table Material | label: Str {
   plain            | "Plain casing"
@@ -63,8 +66,7 @@ pub spec fn is_well_for(screens: [Meter], log_bottom: Int, well: Well) -> Bool {
   if not is_pipe_for(screens, well.pipe) { return false }
   (first, last) = (screens[0], screens[screens.size - 1])
   [cement, backfill, clay, gravel] = well.fill else return false
-  well.pump == 100 * (first - 1)
-    and are_stacked(well.fill, max(log_bottom, 100 * (last + 2)))
+  are_stacked(well.fill, max(log_bottom, 100 * (last + 2)))
     and cement.material == :cement
     and cement.depths.to == 600
     and backfill.material == :backfill
@@ -118,10 +120,21 @@ fn pipe_for(screens: [Meter]) -> List<Part> {
   pipe
 }
 
+// The depths at which a pump is safe. Any higher it could run dry, and any lower it isn't above
+// every screen.
+pub fn pump_room(water_level: Depth, first_screen: Meter) -> Span {
+  Span { from: water_level + pump_cover, to: meter_span(first_screen).from }
+}
+
+pub fn pump_for(water_level: Depth, first_screen: Meter, wish: Depth?) -> Int {
+  room = pump_room(water_level, first_screen)
+  if wish is some(depth) and room.has(depth) { depth } else { room.to - pump_rise }
+}
+
 // `screens` is from the top down, and `log_bottom` is how deep the hole is known to go.
-pub fn well_for(screens: [Meter], log_bottom: Int) -> Well {
+pub fn well_for(screens: [Meter], log_bottom: Int, pump: Int) -> Well {
   proved require screens.size > 0 and screens[0] >= 10 and is_top_down(screens)
-  claim is_well_for(screens, log_bottom, result)
+  claim is_well_for(screens, log_bottom, result) and result.pump == pump
   claim screen_in(result.pipe) == 100 * screens.size
   claim screen_in(result.pipe) + casing_in(result.pipe) == result.pipe_length()
 
@@ -135,7 +148,7 @@ pub fn well_for(screens: [Meter], log_bottom: Int) -> Well {
     part_of(:clay, clay_top, gravel_top),
     part_of(:gravel, gravel_top, max(log_bottom, pipe[pipe.size - 1].depths.to)),
   ]
-  Well { pipe, fill, pump: first_screen - pump_rise }
+  Well { pipe, fill, pump }
 }
 
 pub fn Well.pipe_length(self) -> Int { @pipe[@pipe.size - 1].depths.to }
