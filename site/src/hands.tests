@@ -71,13 +71,13 @@ pub fn exported(tab: BrowserTab, item: Str) -> TestFile {
   tab.downloads().last() else panic("nothing was downloaded")
 }
 
-// Types in one of the well's two fields.
+// Types in one of the well's fields.
 pub fn give(tab: BrowserTab, field: Str, typed: Str) {
   tab.type(field, typed)
   tab.press_in(field, "enter")
 }
 
-// What those two fields hold.
+// What Water level and Screen on hand hold.
 pub fn given(tab: BrowserTab) -> List<Text> {
   [tab.value("Water level"), tab.value("Screen on hand")]
 }

@@ -1,4 +1,4 @@
-// The two things that the technician gives for a design.
+// The three things that the technician gives for a design.
 import widgets/shortcuts
 import ../logbook
 import ../rules/hole { ScreenOnHand }
@@ -7,11 +7,13 @@ import ../rules/lengths { max_depth, meters, read_meters }
 table Field      | label: Str       | hint: Str {
   water_level    | "Water level"    | "The deepest that it falls, while pumping in the dry season."
   screen_on_hand | "Screen on hand" | "Whole meters, or blank for no limit."
+  pump_depth     | "Pump depth"     | "Where you'd like it, or blank for 1 m above the first screen."
 }
 
 fn Field.advice(self) -> Text {
   match self {
-    :water_level => "Give a depth from 0 to {max_depth / 100} m, to the centimeter, such as 12.50."
+    :water_level | :pump_depth =>
+      "Give a depth from 0 to {max_depth / 100} m, to the centimeter, such as 12.50."
     :screen_on_hand => "Give whole meters from 1 to 99, or leave it blank."
   }
 }
@@ -32,6 +34,8 @@ fn enter(field: Field, typed: Str) -> Bool {
     :water_level => hole.set_water_level(read_meters(typed) else return false)
     :screen_on_hand if typed.is_blank() => hole.set_screen_on_hand(none)
     :screen_on_hand => hole.set_screen_on_hand(read_screen(typed) else return false)
+    :pump_depth if typed.is_blank() => hole.set_pump_depth(none)
+    :pump_depth => hole.set_pump_depth(read_meters(typed) else return false)
   }
 
   logbook.set_hole(hole)
@@ -42,10 +46,11 @@ pub view Entries() {
   <div class="entries">
     <Entry field={:water_level} saved={logbook.hole.water_level.map(it => meters(it)) else ""}/>
     <Entry field={:screen_on_hand} saved={logbook.hole.screen_on_hand.map(it => "{it}") else ""}/>
+    <Entry field={:pump_depth} saved={logbook.hole.pump_depth.map(it => meters(it)) else ""}/>
   </div>
 }
 
-// After a refusal, the field goes back to what the design still goes by.
+// After a refusal, the field goes back to what's saved.
 view Entry(field: Field, saved: Text) {
   var refused: Text? = none
   var is_typing = false

@@ -80,9 +80,11 @@ test "two tabs build on each other's entries, and what's being typed outlasts th
   (first, second) = (open_tab("/"), open_tab("/"))
   first.type("Water level", "20")
   give(second, "Screen on hand", "3")
+  give(second, "Pump depth", "24")
   mark(second, "Natural", 48)
   expect becomes_true(2s, () => pins(first) == [7, 5, 6])
   first.press("enter")
   expect becomes_true(2s, () => given(second) == ["20.00", "3"])
   expect given(first) == ["20.00", "3"] and pins(second) == [7, 5, 6] and second.is_disabled("Undo")
+  expect first.value("Pump depth") == "24.00" and second.value("Pump depth") == "24.00"
 }

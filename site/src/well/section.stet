@@ -30,11 +30,12 @@ pub view WellSection() {
   </section>
 }
 
-// On paper, this takes the place of the two fields.
+// On paper, this takes the place of the fields.
 view Given(water_level: Int) {
   <p class="given">
     "Water level: {meters(water_level)} m. Screen on hand: "
     if logbook.hole.screen_on_hand is some(lengths) { "{lengths} m." } else { "no limit." }
+    if logbook.hole.pump_depth is some(depth) { " Pump depth asked for: {meters(depth)} m." }
   </p>
 }
 

@@ -1,0 +1,137 @@
+// The owner's cases for choosing the pump's depth.
+import json
+import test_tabs { BrowserTab, css, open_tab, role }
+import ../hands { exported, give, give_depth, given, open_finished, pins, sweep }
+import ../rules/samples { finished_example }
+
+with test_tabs
+
+const field = "Pump depth"
+const full_order = "Order 6 m of screen and 36 m of plain casing."
+const uncovered = "Draft: the log doesn't cover the whole core."
+
+fn notes(tab: BrowserTab) -> List<Text> { tab.texts(css(".well-design .notes p")) }
+
+fn parts(tab: BrowserTab) -> List<Text> { tab.texts(css(".parts li")) }
+
+// Whether the list and the drawing each have one pump, at this depth.
+fn has_pump_at(tab: BrowserTab, depth: Str) -> Bool {
+  labels = tab.texts(css(".parts li, #well .inner-label")).filter(it => it.starts_with("Pump"))
+  labels == List.filled(2, "Pump {depth} m")
+}
+
+fn open_with_pump(depth: Str) -> BrowserTab {
+  tab = open_finished("20")
+  give(tab, field, depth)
+  tab
+}
+
+test "a pump depth moves the pump on the page, in both files and in print, and nothing else" {
+  set_time_limit(120s)
+  tab = open_finished("20")
+  expect tab.value(field) == "" and has_pump_at(tab, "30.00")
+  expect tab.is_visible("Where you'd like it, or blank for 1 m above the first screen.")
+  rows = exported(tab, "Well (CSV)").text().lines().map(it => Text(it))
+
+  give(tab, field, "24")
+  expect has_pump_at(tab, "24.00") and notes(tab) == [full_order]
+  sheet = exported(tab, "Well (CSV)")
+  expect sheet.name == "Clinic well.csv"
+  expect sheet.text().lines().join("\n") == "{rows[..rows.size - 1].join("\n")}\n24.00,24.00,Pump"
+  picture = exported(tab, "The well as a picture (SVG)").text()
+  expect picture.contains(" 24.00 m") and not picture.contains(" 30.00 m")
+
+  tab.set_printing(true)
+  expect has_pump_at(tab, "24.00")
+  expect tab.texts(css(".well-design p")) == [
+    "Water level: 20.00 m. Screen on hand: no limit. Pump depth asked for: 24.00 m.",
+    full_order,
+  ]
+}
+
+test "a pump depth is typed like the water level, covered by undo, and saved" {
+  set_time_limit(120s)
+  tab = open_with_pump("24")
+  give(tab, field, "25,5")
+  expect tab.value(field) == "25.50" and has_pump_at(tab, "25.50")
+  tab.click("Undo")
+  expect tab.value(field) == "24.00" and has_pump_at(tab, "24.00")
+  tab.click("Undo")
+  expect tab.value(field) == "" and has_pump_at(tab, "30.00")
+  tab.click("Redo")
+  tab.reload()
+  expect tab.value(field) == "24.00" and has_pump_at(tab, "24.00")
+}
+
+test "the pump stays where it was put as the other entries change, until its own is cleared" {
+  set_time_limit(120s)
+  tab = open_with_pump("27.25")
+  give(tab, "Screen on hand", "1")
+  expect parts(tab) == [
+    "Plain casing 0.00–32.00 m", "Screen 32.00–33.00 m", "Sump 33.00–34.00 m",
+    "Cement 0.00–6.00 m", "Backfill 6.00–29.00 m", "Clay 29.00–30.00 m", "Gravel 30.00–43.40 m",
+    "Pump 27.25 m",
+  ]
+  give(tab, "Water level", "12")
+  expect has_pump_at(tab, "27.25")
+  give(tab, field, "")
+  expect tab.value(field) == "" and has_pump_at(tab, "31.00")
+}
+
+test "a pump depth can come before the design, and lasts as she goes on logging" {
+  set_time_limit(120s)
+  tab = open_tab("/")
+  give(tab, field, "18")
+  expect tab.value(field) == "18.00" and tab.count(css(".entries [role=alert]")) == 0
+  expect notes(tab) == ["A design needs a water level. Give one above."]
+  give(tab, "Water level", "10")
+  expect has_pump_at(tab, "18.00")
+  expect notes(tab) == [uncovered, "Order 4 m of screen and 35 m of plain casing."]
+
+  tab.click("Tray 3")
+  for (at, depth) in [(1273, "41.5"), (1470, "43.4")] { give_depth(tab, at, depth) }
+  for (tool, from, to) in [
+    ("Gneiss", 1071, 1467), ("Dolerite", 1118, 1280), ("Granite", 1281, 1420),
+    ("Stained", 1110, 1144), ("Natural", 1146, 1195), ("Drill", 1205, 1467),
+  ] {
+    sweep(tab, tool, from, to)
+  }
+
+  expect tab.is_disabled("All logged")
+  expect has_pump_at(tab, "18.00") and notes(tab) == [full_order]
+}
+
+test "a bad pump depth is refused with a message, and leaves the pump where it was" {
+  set_time_limit(120s)
+  tab = open_with_pump("24")
+  for typed in ["-1", "300.01", "low"] {
+    give(tab, field, typed)
+    expect tab.texts(css(".entries [role=alert]"))
+      == ["“{typed}” wasn't taken. Give a depth from 0 to 300 m, to the centimeter, such as 12.50."]
+    expect tab.value(field) == "24.00" and has_pump_at(tab, "24.00")
+  }
+}
+
+test "each hole has its own pump depth" {
+  set_time_limit(120s)
+  tab = open_with_pump("24")
+  for target in ["New hole", "Drill it"] { tab.click(target) }
+  expect tab.value(field) == ""
+  for target in ["Boreholes", role(:menuitemradio, "Clinic")] { tab.click(target) }
+  expect tab.value(field) == "24.00" and has_pump_at(tab, "24.00")
+}
+
+test "a hole that was saved before there were pump depths opens as it was" {
+  set_time_limit(120s)
+  hole = json.encode(finished_example())
+    .replace(`"losses":`, `"water_level":2801,"screen_on_hand":3,"losses":`)
+  expect not hole.contains("pump_depth")
+  tab = open_tab("/")
+  tab.store_file(
+    "boreholes/1",
+    `{"name":"Old","ground":"basement","hole":HOLE}`.replace("HOLE", hole).bytes,
+  )
+  tab.reload()
+  expect given(tab) == ["28.01", "3"] and tab.value(field) == "" and has_pump_at(tab, "31.00")
+  expect pins(tab) == [6, 5, 7] and tab.is_disabled("All logged")
+}
