@@ -1,7 +1,7 @@
-// The owner's cases for choosing the pump's depth.
+// The owner's cases for choosing the pump's depth, and then the depths that aren't safe.
 import json
 import test_tabs { BrowserTab, css, open_tab, role }
-import ../hands { exported, give, give_depth, given, open_finished, pins, sweep }
+import ../hands { exported, give, give_depth, given, mark, open_finished, pins, sweep }
 import ../rules/samples { finished_example }
 
 with test_tabs
@@ -134,4 +134,56 @@ test "a hole that was saved before there were pump depths opens as it was" {
   tab.reload()
   expect given(tab) == ["28.01", "3"] and tab.value(field) == "" and has_pump_at(tab, "31.00")
   expect pins(tab) == [6, 5, 7] and tab.is_disabled("All logged")
+}
+
+fn unsafe_warning(wish: Str, used: Str, room: Str) -> Text {
+  "The pump can't go at {wish} m, so it's at {used} m. "
+    + "To be 2 m under water and above every screen, it needs a depth from {room} m."
+}
+
+test "a depth that isn't safe is kept but not used, and the warning gives those that would do" {
+  set_time_limit(120s)
+  tab = open_finished("20")
+  for depth in ["22.00", "30.00", "30.99"] {
+    give(tab, field, depth)
+    expect has_pump_at(tab, depth) and notes(tab) == [full_order]
+  }
+
+  for depth in ["0.00", "21.99", "31.00", "34.50", "300.00"] {
+    give(tab, field, depth)
+    expect tab.value(field) == depth and has_pump_at(tab, "30.00")
+    expect notes(tab) == [unsafe_warning(depth, "30.00", "22.00 to 30.99"), full_order]
+  }
+
+  sheet = exported(tab, "Well (CSV)")
+  expect sheet.name == "Clinic well.csv" and sheet.text().lines().last() == "30.00,30.00,Pump"
+  tab.set_printing(true)
+  expect notes(tab) == [unsafe_warning("300.00", "30.00", "22.00 to 30.99"), full_order]
+}
+
+test "a lower water level moves the pump for only as long as it would run dry" {
+  set_time_limit(120s)
+  tab = open_with_pump("24")
+  give(tab, "Water level", "22.01")
+  expect has_pump_at(tab, "30.00")
+  expect notes(tab) == [unsafe_warning("24.00", "30.00", "24.01 to 30.99"), full_order]
+  give(tab, "Water level", "37.01")
+  expect notes(tab) == ["No well: there's nowhere to put a screen.", "Left out: 6 m too shallow."]
+  tab.reload()
+  give(tab, "Water level", "22")
+  expect has_pump_at(tab, "24.00") and notes(tab) == [full_order]
+}
+
+test "a mark moves the pump for only as long as it puts a screen there" {
+  set_time_limit(120s)
+  tab = open_with_pump("24")
+
+  // These stretch the loss up to 5.80 m, so the screen begins as high as the water allows.
+  give_depth(tab, 3, "2.9")
+  mark(tab, "Erase", 260)
+  expect parts(tab)[1] == "Screen 23.00–33.00 m"
+  expect tab.value(field) == "24.00" and has_pump_at(tab, "22.00")
+  expect notes(tab)[1] == unsafe_warning("24.00", "22.00", "22.00 to 22.99")
+  give_depth(tab, 260, "31.5")
+  expect has_pump_at(tab, "24.00") and notes(tab) == ["Draft: 1 misread block.", full_order]
 }

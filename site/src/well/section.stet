@@ -3,7 +3,7 @@ import ../logbook
 import ../rules/design { Design }
 import ../rules/lengths { meters }
 import ../rules/screens { Screening }
-import ../rules/well { Well }
+import ../rules/well { Well, pump_cover, pump_room }
 import ./entries { Entries }
 import ./picture { Picture }
 
@@ -51,6 +51,14 @@ view Missing() {
 view Notes(design: Design) {
   for words in logbook.design_cautions { <p class="alert warning">{words}</p> }
   if design.well is some(well) {
+    if logbook.hole.pump_depth is some(wish) and wish != well.pump {
+      room = pump_room(design.water_level, design.screening.screens[0])
+      <p class="alert warning">
+        "The pump can't go at {meters(wish)} m, so it's at {meters(well.pump)} m. To be "
+        "{pump_cover / 100} m under water and above every screen, it needs a depth from "
+        "{meters(room.from)} to {meters(room.to - 1)} m."
+      </p>
+    }
     order = well.order()
     <p class="verdict">
       "Order {order.screen / 100} m of screen and {order.plain / 100} m of plain casing."
