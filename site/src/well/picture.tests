@@ -1,6 +1,9 @@
 import test_tabs { BrowserTab, css }
 import ../hands { give, open_finished, open_saved }
+import ../rules/lengths { Depth }
 import ../rules/samples { stretched_hole }
+import ../rules/screens { Meter }
+import ../rules/well { well_for }
 
 with test_tabs
 
@@ -70,4 +73,42 @@ test "a long warning takes two lines" {
   expect lines_of("Draft: 1 misread block, 1 skipped block.").size == 1
   expect lines_of("Draft: 1 misread block, 2 skipped blocks, 1 unplaced gap, 3 unjudged breaks.")
     == ["Draft: 1 misread block, 2 skipped blocks,", "1 unplaced gap, 3 unjudged breaks."]
+}
+
+test "the whole pump is drawn at its depth, clear of every break, and the fill stays as it was" {
+  set_time_limit(120s)
+  tab = open_finished("1")
+  fill = tab.texts(css("#well .outer-label text")).join(" ")
+  expect fill.contains("Cement 0.00–6.00 m Backfill 6.00–28.00 m")
+
+  // 17 m is the middle of the backfill, where its break was. The meter of clay gives the scale.
+  for (depth, breaks, drawn_depth) in [("4.50", 1, "4.5"), ("17.00", 3, "9.0")] {
+    give(tab, "Pump depth", depth)
+    expect tab.texts(css("#well .outer-label text")).join(" ") == fill
+    expect tab.texts(css("#well .inner-label")).has("Pump {depth} m")
+    for across in [1280, 360] {
+      tab.resize(across, 800)
+      [cement, clay, gravel, pump] = [".part-cement", ".part-clay", ".part-gravel", ".pump"].map(
+        it => tab.bounding_box(css("#well {it}"))
+      ) else panic("there are four")
+      meter = gravel.y - clay.y
+      expect ((pump.y + pump.height / 2.0 - cement.y) / meter).to_fixed(1) == drawn_depth
+      expect (pump.height / meter).to_fixed(1) == "1.0"
+      signs = tab.bounding_boxes(css("#well .shortening"))
+      expect signs.size == breaks + 1 and not signs.any(it => it.overlaps(pump))
+      expect is_readable(tab)
+    }
+  }
+}
+
+// The pump is a meter tall and a break is less, so a meter between their middles parts them.
+test "no break comes near the pump, wherever that is" (
+  water_level: Depth,
+  pump: Depth,
+  first: Meter,
+) {
+  ruler = ruler_for(well_for([max(10, first)], 30_000, pump), water_level, [])
+  for stretch in ruler.shortened() {
+    expect (ruler.middle(stretch) - ruler.y(pump)).abs() > F64(meter_height)
+  }
 }
