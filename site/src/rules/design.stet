@@ -1,8 +1,8 @@
 // All that the page reports about a hole's well.
-import ./depth_log { DepthLog, log_of }
-import ./hole { Hole }
+import ./depth_log { DepthLog, log_of, other_breaks_change_nothing }
+import ./hole { Hole, are_alike_but_for_pump_depth }
 import ./lengths { Depth }
-import ./screens { Screening, is_screening_of, meter_span, screening_of, wants }
+import ./screens { Meter, Screening, is_screening_of, is_top_down, meter_span, screening_of, wants }
 import ./well {
   Well, casing_in, is_well_for, pump_for, pump_is_above_the_screens, screen_in, stacked_parts_tile,
   well_for,
@@ -30,6 +30,12 @@ spec fn are_screens_sound(log: DepthLog, well: Well) -> Bool {
       }
     }
   }
+}
+
+proof fn wanted_screens_are_sound(log: DepthLog, screens: [Meter], log_bottom: Int, well: Well) {
+  require is_top_down(screens) and is_well_for(screens, log_bottom, well)
+  require every meter in screens { meter >= 10 and wants(log, meter) }
+  claim are_screens_sound(log, well)
 }
 
 // Every depth of the pipe has exactly one part and one fill.
@@ -89,7 +95,31 @@ pub fn design_of(hole: Hole, log: DepthLog) -> Design? {
   well = well_for(screening.screens, log.column.depths().to, pump)
   proof stacked_parts_tile(well.pipe, well.pipe[well.pipe.size - 1].depths.to)
   proof pump_is_above_the_screens(screening.screens, log.column.top + log.column.slices.size, well)
+  proof wanted_screens_are_sound(
+    log,
+    screening.screens,
+    log.column.top + log.column.slices.size,
+    well,
+  )
   Design { water_level, screening, well }
+}
+
+// Two holes that differ only in their pump depths have the same log.
+pub proof fn pump_depth_leaves_the_log(a: Hole, b: Hole) {
+  require are_alike_but_for_pump_depth(a, b)
+  claim if log_of(a) returns one and log_of(b) returns other { one == other }
+
+  other_breaks_change_nothing(a, b)
+}
+
+// From that log they get the same screens, pipe and fill, and so the same order.
+pub proof fn pump_depth_moves_only_the_pump(a: Hole, b: Hole, log: DepthLog) {
+  require are_alike_but_for_pump_depth(a, b)
+  claim if design_of(a, log) returns one and design_of(b, log) returns other {
+    one?.screening == other?.screening
+      and one?.well?.pipe == other?.well?.pipe
+      and one?.well?.fill == other?.well?.fill
+  }
 }
 
 // The screens are chosen among the first 300 meters, and no hole wants any other.

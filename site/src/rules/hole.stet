@@ -190,5 +190,9 @@ pub fn Hole.set_pump_depth(edit self, depth: Depth?) {
   @pump_depth = depth
 }
 
+pub spec fn are_alike_but_for_pump_depth(a: Hole, b: Hole) -> Bool {
+  identical(b, Hole { ..a, pump_depth: b.pump_depth })
+}
+
 // Whether the break at a position counts as a fracture.
 pub fn Hole.is_fractured(self, at: Size) -> Bool { @breaks.get(at) is some(:natural | :stained) }

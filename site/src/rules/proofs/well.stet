@@ -12,8 +12,10 @@ pub proof fn stacked_parts_tile(parts: [Part], bottom: Int) {
 
 pub proof fn pump_is_above_the_screens(screens: [Meter], log_bottom: Int, well: Well) {
   require is_top_down(screens) and is_well_for(screens, log_bottom, well) and screens[0] >= 10
-  claim well.pipe[0].material == :plain and well.pipe[0].depths.to >= 100 * screens[0]
+  claim well.pipe[0].material == :plain and well.pipe[0].depths.to == 100 * screens[0]
   claim every it in well.pipe { it.material != :screen or 100 * screens[0] <= it.depths.from }
+  claim well.pipe.size > 1 and well.pipe[1].material == :screen
 
+  prove pipe_at(screens, 100 * screens[0]) == :screen
   prove every it in well.pipe { it.material == pipe_at(screens, it.depths.from) }
 }
