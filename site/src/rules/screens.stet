@@ -109,6 +109,7 @@ pub fn screening_of(log: DepthLog, water_level: Depth, on_hand: ScreenOnHand?) -
     every i in 0..j { ranked[i] != ranked[j] }
   }
 
+  // No two meters tie, so each beats all that are ranked after it.
   prove every j in 0..ranked.size {
     every i in 0..j { beats(log, ranked[i], ranked[j]) }
   }
