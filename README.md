@@ -68,7 +68,7 @@ The pump is always in plain casing, at least 2 m under water, and above every sc
 
 With no meter screened there's no well, and it has no picture or sheet. A printed report still says so, and what was left out. A report without a design leaves the section out.
 
-The drawing is to scale, except that a stretch of over 4 m in which nothing begins or ends is drawn as 4 m, with a break across it. The pump ends a stretch, so no break hides it. The drawing grows until every part and zone has its label, so a very long one runs over several sheets of paper.
+The drawing is to scale, except that a stretch of over 4 m in which nothing begins or ends is drawn as 4 m, with a break across it. The pump ends a stretch, so no break hides it. It's drawn 1 m tall around its depth, so within half a meter of a screen its sign overlaps that. The drawing grows until every part and zone has its label, so a very long one runs over several sheets of paper.
 
 A design carries the log's draft warning. It has one of its own if the hole's first or last block is unmarked, which doesn't make the log a draft. Either shows in the well's picture and in print, and puts "draft" in the names of that picture and the Well sheet.
 
@@ -108,12 +108,14 @@ And these of the well, from `design_of` in site/src/rules/design.stet, which nev
 
 - There's a design exactly when there's a log and a water level. Its screens, pipe, fill and pump follow the six rules above, and it counts the meters that were left out for each reason.
 - The pump is in plain casing, at least 2 m under water, and above every screen.
+- The pump is at the pump depth whenever that's safe. Otherwise, and when that's blank, it's 1 m above the first screen.
+- The pump depth never changes the log, the screens, the pipe, the fill or the order.
 - Every screen is on a wanted meter, at least 10 m deep, with gravel around it, and no more is used than is on hand.
 - Every depth of the pipe has exactly one part and one fill, and the order adds up to its length.
 - A design has one warning if the log is a draft, and one if the first or last block is unmarked. Their words are only tested.
-- No tool changes the water level or the screen on hand, and neither of those changes a mark or the log.
+- No tool changes the water level, the screen on hand or the pump depth, and none of those changes a mark or the log.
 
-Reading the two entries, the count on a zone's card, when to drill on, and putting the design into words, a list, a picture and a sheet are only tested.
+Reading the three entries, the count on a zone's card, when to drill on, the warning about a pump depth, and putting the design into words, a list, a picture and a sheet are only tested. That includes their giving the pump the same depth, and no break hiding it.
 
 Nothing outside site/src/rules is proved. Tests cover the pointer, touch and the keys, undo, saving, two tabs at once, and what the page draws and exports. What's counted as left to log and **Check my marks** are only tested too, as is that the generator always makes a core.
 

@@ -2,6 +2,7 @@ import widgets/dialog
 import widgets/shortcuts
 import ./keys
 import ./rules/quality { sound_length }
+import ./rules/well { pump_cover }
 import ./rules/zones { least_fractures, widest_spacing }
 
 pub view Help(on.close) {
@@ -28,6 +29,11 @@ pub view Help(on.close) {
         <b>"Give the water level. "</b>
         "Well design then puts screen on the zones and the lost core that are deep enough, and places "
         "the seal and the pump."
+      </li>
+      <li>
+        <b>"Choose the pump depth, if you like. "</b>
+        "It has to be at least {pump_cover / 100} m under water, and above every screen. While it "
+        "isn't, or is blank, the pump goes 1 m above the first screen."
       </li>
     </ol>
     <h3>"Reading the log"</h3>
