@@ -84,19 +84,19 @@ With one tab, a reload opens the hole that was open. A saved hole is never overw
 
 The proofs go from a hole's marks to its log, which is `log_of` in site/src/rules/depth_log.stet. It's proved to give a log for every hole, with no panic.
 
+They take your marks and entries as true. So a drill break that you call natural does count as a fracture, though **Check my marks** points it out. And "under water" means below the water level that you gave.
+
 | Rule | What's proved | What's only tested |
 |-|-|-|
-| Breaks caused by drilling or by the end of a row never count as fractures. | The log's fractures are exactly the breaks in it that were marked natural or stained, each once, and none is at the end of a row or where the drill snapped off a run. Each run's count and RQD, and each zone's extent, counts and rank, follow from those fractures by the owner's rules above and those in the next section. Two holes that differ only in their other breaks have the same log. | Fractures per meter, the grades of RQD, and the totals at the top of the chart. That the generator says which breaks end a run, and that a break is drawn with the look of its cause. |
-| Recovered and lost lengths add up exactly to each run's length. | They come to the difference between the depths on the run's blocks, and the recovered length is the rock that lies between those blocks. The lost length is divided as the next section says. Recovery is 100% only if nothing was lost, and RQD never counts more core than was recovered. | Writing and reading meters, the length on a loss's tag, and the longest loss that can be typed. |
+| Breaks caused by drilling or by the end of a row never count as fractures. | Each break in the log that's marked natural or stained is one fracture. No other break is a fracture, or changes the log at all. A break at the end of a row or a run can never be one. Each run's count of fractures and its RQD, and the zones and their ranking, follow from those fractures by the rules in this README. | Fractures per meter, the grades of RQD, and the totals at the top of the chart. That the generator says which breaks end a run, and that a break is drawn with the look of its cause. |
+| Recovered and lost lengths add up exactly to each run's length. | They add up to the difference between the depths marked on the run's two blocks. What's recovered is the rock between those blocks, and what's lost is placed as "Where the brief was silent" says. Recovery is 100% only if nothing was lost, and RQD never counts more core than was recovered. | Writing and reading meters, the length on a loss's tag, and the longest loss that can be typed. |
 | No depth carries two rock types. | The column begins at the first marked block and ends at the last. Each centimeter of rock between them gets one depth, in tray order. The layers fill the column without overlapping, and each has the name that was marked on its core, all the way through. | The label, color and pattern that are shown for a name. |
-
-The log goes by your marks, so a drill break that you call natural does count. **Check my marks** points it out.
 
 These are proved of the marks:
 
-- Making or erasing a mark changes no other, and a tool changes only what it was aimed at. Aiming it is only tested, apart from its finding real blocks and breaks.
-- A block's depth is refused exactly when it leaves too little room between that block and another.
-- Every mark lies within the core, on a thing of its own kind: a depth on a block, a name on rock, and a cause or a loss on a break. For depths and losses, that rests on a check at run time as each is marked.
+- Making or erasing a mark changes no other, and a tool changes only the places that a click or a drag picked out. That it picks out the right ones is only tested.
+- A block's depth is refused exactly when the rock between that block and another marked one wouldn't fit between their depths, or the two would have the same depth.
+- Every mark lies within the core, on a thing of its own kind: a depth on a block, a name on rock, and a cause or a loss on a break. For depths and losses, that's checked each time one is marked.
 - A generated core has its blocks, breaks and gaps within it, and in order.
 
 And these of drafts:
@@ -107,15 +107,19 @@ And these of drafts:
 And these of the well, from `design_of` in site/src/rules/design.stet, which never panics:
 
 - There's a design exactly when there's a log and a water level. Its screens, pipe, fill and pump follow the six rules above, and it counts the meters that were left out for each reason.
-- The pump is in plain casing, at least 2 m under water, and above every screen.
+- The pump is in plain casing, at least 2 m under water, and above every screen. That's true of its depth, and allows nothing for its length: it can be just 1 cm above a screen.
 - The pump is at the pump depth whenever that's safe. Otherwise, and when that's blank, it's 1 m above the first screen.
 - The pump depth never changes the log, the screens, the pipe, the fill or the order.
 - Every screen is on a wanted meter, at least 10 m deep, with gravel around it, and no more is used than is on hand.
 - Every depth of the pipe has exactly one part and one fill, and the order adds up to its length.
 - A design has one warning if the log is a draft, and one if the first or last block is unmarked. Their words are only tested.
-- No tool changes the water level, the screen on hand or the pump depth, and none of those changes a mark or the log.
+- Marking never changes the water level, the screen on hand or the pump depth. Giving one of those never changes a mark or the log.
 
-Reading the three entries, the count on a zone's card, when to drill on, the warning about a pump depth, and putting the design into words, a list, a picture and a sheet are only tested. That includes their giving the pump the same depth, and no break hiding it.
+The rest of the well is only tested:
+
+- reading what's typed in the three fields
+- the order's wording, the list, the drawing and the Well sheet, including that they give the pump the same depth, and that no break in the drawing hides it
+- the warning about a pump depth, when to drill on, and how many of a zone's fractures are screened.
 
 Nothing outside site/src/rules is proved. Tests cover the pointer, touch and the keys, undo, saving, two tabs at once, and what the page draws and exports. What's counted as left to log and **Check my marks** are only tested too, as is that the generator always makes a core.
 
