@@ -95,7 +95,7 @@ They take your marks and entries as true. So a drill break that you call natural
 These are proved of the marks:
 
 - Making or erasing a mark changes no other, and a tool changes only the places that a click or a drag picked out. That it picks out the right ones is only tested.
-- A block's depth is refused exactly when the rock between that block and another marked one wouldn't fit between their depths, or the two would have the same depth.
+- A block's depth is refused exactly when it would leave two marked blocks out of order, level with each other, or too close for the rock between them.
 - Every mark lies within the core, on a thing of its own kind: a depth on a block, a name on rock, and a cause or a loss on a break. For depths and losses, that's checked each time one is marked.
 - A generated core has its blocks, breaks and gaps within it, and in order.
 
