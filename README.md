@@ -10,10 +10,6 @@ It's written in Stet, whose pages are experimental, and has been tried only in C
     stet test --scripts # also runs test/, which needs Python 3
     stet release        # writes the site to site/dist
 
-## A question for the owner
-
-**What should happen to a pump depth that isn't safe?** The pump must always be in plain casing, at least 2 m under water, and above every screen. A depth that she gives can break that, at once or after a new mark or water level. For now the rule wins: her entry is kept, the pump goes 1 m above the first screen, and a warning gives the depths that would do. It could instead go to the nearest safe depth, or make the design a draft.
-
 ## What the owner has decided
 
 - A zone is three or more fractures, each within 15 cm of core of the next, and no loss splits it. The most shattered rock is what washes away, and a misread block has a warning.
@@ -23,6 +19,11 @@ It's written in Stet, whose pages are experimental, and has been tried only in C
 - There's no backup for now. A hole's marks are only in this browser, and no export can be read back in.
 - "Drill on to 301.00 m." is right for a screen at 299–300 m. The limit of 300 m is on what's typed.
 - A wrong or false loss makes no draft, even where it moves a screen. That's her judgment, like the cause of a break.
+- An unsafe pump depth is kept, isn't used, and has a warning. It doesn't make a draft.
+- The pump needs no distance from a screen. She allows for its length.
+- The well's picture and sheet go without the pump's warning and "Drill on". The printed report is what to hand a driller, on upright paper.
+- Undo goes back 200 changes.
+- An entry that hasn't been taken isn't saved or printed.
 
 ## Using it
 
