@@ -1,16 +1,8 @@
 #!/usr/bin/env python3
 """Opens the built site in a Chromium that refuses to read what's saved, as no page test can."""
 import functools
-import http.server
-import json
-import os
-import shutil
-import signal
-import subprocess
-import sys
-import tempfile
-import threading
-import time
+
+from chromium import Tab, expect, run_cases
 
 WARNING = "The saved holes couldn't be read, so some may be missing. Reload to try again."
 NOT_SAVED = "That wasn't saved"
@@ -119,47 +111,14 @@ REFUSAL = """{
     if (mode == "readwrite") transaction.addEventListener("complete", () => window.writes++)
     return transaction
   }
-  window.all = selector => [...document.querySelectorAll(selector)]
 }"""
 
 
-def expect(found, wanted):
-    assert found == wanted, f"found {found}, and wanted {wanted}"
-
-
-class Tab:
-    def __init__(self, browser, address):
-        target = browser.call("Target.createTarget", url="about:blank", newWindow=True)["targetId"]
-        session = browser.call("Target.attachToTarget", targetId=target, flatten=True)["sessionId"]
-        self.call = functools.partial(browser.call, session=session)
-        self.call("Page.enable")
-        self.call("Page.addScriptToEvaluateOnNewDocument", source=REFUSAL)
-        self.call("Page.navigate", url=address)
-        self.wait_for("document.querySelector('#tray')")
-
-    def run(self, code):
-        reply = self.call("Runtime.evaluate", expression=code, returnByValue=True)
-        assert "exceptionDetails" not in reply, reply
-        return reply["result"].get("value")
-
-    def wait_for(self, condition):
-        deadline = time.monotonic() + 60
-        while time.monotonic() < deadline:
-            try:
-                if self.run(f"Boolean({condition})"):
-                    return
-            except CallFailed:  # There's no page to ask in the middle of a reload.
-                pass
-            time.sleep(0.05)
-        raise AssertionError(f"gave up waiting for {condition}")
+class RefusingTab(Tab):
+    setup = REFUSAL
 
     def set_refusing(self, refuses):
         self.run(f"sessionStorage.refuses = '{'yes' if refuses else ''}'")
-
-    def reload(self):
-        self.run("window.is_old = true")
-        self.call("Page.reload")
-        self.wait_for("!window.is_old && document.querySelector('#tray')")
 
     def mark(self, at):
         """Calls a break natural, which is the tool that the example opens with."""
@@ -168,12 +127,6 @@ class Tab:
         y = box["y"] + (75 + at // 100 * 104) * box["width"] / 1120
         for event in ["mousePressed", "mouseReleased"]:
             self.call("Input.dispatchMouseEvent", type=event, x=x, y=y, button="left", clickCount=1)
-
-    def click(self, label):
-        button = f"""all('button, [role=menuitem]')
-          .find(it => !it.disabled && (it.ariaLabel ?? it.innerText) == {label!r})"""
-        self.wait_for(button)
-        self.run(f"{button}.click()")
 
     def save(self, change):
         writes = self.run("writes")
@@ -206,62 +159,5 @@ class Tab:
         return sorted(found)
 
 
-class CallFailed(Exception):
-    pass
-
-
-class Chromium:
-    """Speaks the DevTools protocol, on the file descriptors 3 and 4 where Chromium expects it."""
-
-    def __init__(self, profile):
-        path = os.environ.get("CHROME_PATH") or os.environ.get("CHROME") or "chromium"
-        self.process = subprocess.Popen(
-            ["sh", "-c", 'exec "$@" 3<&0 4>&1 >/dev/null 2>&1', "sh", path, "--headless",
-             "--no-sandbox", "--disable-background-networking", "--remote-debugging-pipe",
-             "--window-size=1280,900", f"--user-data-dir={profile}"],
-            stdin=subprocess.PIPE, stdout=subprocess.PIPE)
-        self.unread, self.calls = b"", 0
-
-    def call(self, method, session=None, **params):
-        self.calls += 1
-        message = {"id": self.calls, "method": method, "params": params}
-        if session:
-            message["sessionId"] = session
-        self.process.stdin.write(json.dumps(message).encode() + b"\0")
-        self.process.stdin.flush()
-        while (reply := self.receive()).get("id") != self.calls:
-            pass
-        if "error" in reply:
-            raise CallFailed(reply["error"])
-        return reply["result"]
-
-    def receive(self):
-        while b"\0" not in self.unread:
-            more = self.process.stdout.read1()
-            assert more, "Chromium couldn't be started, or has gone"
-            self.unread += more
-        text, self.unread = self.unread.split(b"\0", 1)
-        return json.loads(text)
-
-
-def main():
-    signal.signal(signal.SIGALRM, lambda *_: sys.exit("out of time"))
-    signal.alarm(300)
-    files = functools.partial(http.server.SimpleHTTPRequestHandler, directory=os.environ["SITE"])
-    http.server.SimpleHTTPRequestHandler.log_message = lambda *_: None
-    server = http.server.ThreadingHTTPServer(("127.0.0.1", 0), files)
-    threading.Thread(target=server.serve_forever, daemon=True).start()
-    for case in CASES:
-        profile = tempfile.mkdtemp()
-        browser = Chromium(profile)
-        try:
-            case(lambda: Tab(browser, f"http://127.0.0.1:{server.server_port}/"))
-        finally:
-            browser.process.terminate()
-            browser.process.wait()
-            shutil.rmtree(profile, ignore_errors=True)
-    print(f"{len(CASES)} cases passed")
-
-
 if __name__ == "__main__":
-    main()
+    run_cases(CASES, RefusingTab)
