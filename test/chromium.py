@@ -53,10 +53,54 @@ class Tab:
         self.wait_for("!window.is_old && document.querySelector('#tray')")
 
     def click(self, label):
-        button = f"""all('button, [role=menuitem]')
-          .find(it => !it.disabled && (it.ariaLabel ?? it.innerText) == {label!r})"""
+        # A tool's label comes after its picture, which may have text of its own.
+        button = f"""all('button:enabled, [role=menuitem]')
+          .find(it => (it.ariaLabel ?? it.innerText).split('\\n').at(-1) == {label!r})"""
         self.wait_for(button)
         self.run(f"{button}.click()")
+
+    def spot(self, at):
+        """Where the middle of a centimeter of the open tray is in the window."""
+        box = self.run("all('#tray')[0].getBoundingClientRect().toJSON()")
+        x = box["x"] + (65 + at % 100 * 10) * box["width"] / 1120
+        y = box["y"] + (75 + at % 500 // 100 * 104) * box["width"] / 1120
+        return x, y
+
+    def sweep(self, start, end):
+        """Presses the mouse at one position in the tray, and lets go at another."""
+        for event, at in [("mousePressed", start), ("mouseMoved", end), ("mouseReleased", end)]:
+            x, y = self.spot(at)
+            self.call("Input.dispatchMouseEvent", type=event, x=x, y=y, button="left", clickCount=1)
+
+    def give_water_level(self, typed):
+        self.run("all('.well-design input')[0].focus()")
+        self.call("Input.insertText", text=typed)
+        self.run("document.activeElement.blur()")
+
+        # Typing scrolls down to the field, and a mark needs the tray in the window.
+        self.run("scrollTo(0, 0)")
+
+    def finish_example(self):
+        """Logs the example to its last block without a mistake, with a water level of 20."""
+        self.click("Tray 3")
+        self.click("Block")
+        for at in [1273, 1470]:
+            self.sweep(at, at)
+            self.click("Save")
+            self.wait_for("!all('dialog[open]').length")
+        for tool, start, end in [
+            ("Gneiss", 1071, 1467), ("Dolerite", 1118, 1280), ("Granite", 1281, 1420),
+            ("Stained", 1110, 1144), ("Natural", 1146, 1195), ("Drill", 1205, 1467),
+        ]:
+            self.click(tool)
+            self.sweep(start, end)
+        self.give_water_level("20")
+        self.click("Tray 1")
+        self.click("Natural")
+        expect(self.texts(".notes p"), ["Order 6 m of screen and 36 m of plain casing."])
+
+    def texts(self, selector):
+        return self.run(f"all({selector!r}).map(it => it.textContent)")
 
 
 class CallFailed(Exception):

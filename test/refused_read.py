@@ -75,21 +75,12 @@ def rename(tab):
         tab.click(label)
 
 
-def give_water_level(tab):
-    tab.run("all('.well-design input')[0].focus()")
-    tab.call("Input.insertText", text="20")
-    tab.run("document.activeElement.blur()")
-
-    # Typing scrolls down to the field, and a mark needs the tray in the window.
-    tab.run("scrollTo(0, 0)")
-
-
 CHANGES = [
     lambda tab: tab.mark(THIRD),
     lambda tab: tab.click("Undo"),
     lambda tab: tab.click("Redo"),
     rename,
-    give_water_level,
+    lambda tab: tab.give_water_level("20"),
 ]
 
 CASES = [
@@ -122,11 +113,7 @@ class RefusingTab(Tab):
 
     def mark(self, at):
         """Calls a break natural, which is the tool that the example opens with."""
-        box = self.run("all('#tray')[0].getBoundingClientRect().toJSON()")
-        x = box["x"] + (65 + at % 100 * 10) * box["width"] / 1120
-        y = box["y"] + (75 + at // 100 * 104) * box["width"] / 1120
-        for event in ["mousePressed", "mouseReleased"]:
-            self.call("Input.dispatchMouseEvent", type=event, x=x, y=y, button="left", clickCount=1)
+        self.sweep(at, at)
 
     def save(self, change):
         writes = self.run("writes")
