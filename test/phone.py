@@ -9,13 +9,28 @@ from chromium import Tab, expect, run_cases
 DRILL_BREAK = 146
 
 
-def a_touch_that_stops_a_glide_marks_nothing(tool, open_tab):
+def flick_up_to_the_tray(tab):
+    tab.run("scrollTo(0, 700)")
+    time.sleep(0.2)
+    tab.slide([(200, y) for y in range(300, 460, 20)])
+
+
+def flick_while_zoomed(tab):
+    """The page then glides within the window, which itself doesn't scroll."""
+    for scale in [1, 1.4]:
+        tab.run("scrollTo(0, 0)")
+        tab.call("Emulation.setPageScaleFactor", pageScaleFactor=scale)
+    time.sleep(1)
+    tab.slide([(100, y) for y in range(390, 330, -8)])
+
+
+def a_touch_that_stops_a_glide_marks_nothing(tool, flick, open_tab):
     tab = open_tab()
     tab.click(tool)
     marks = tab.marks()
 
     # A busy machine can miss the glide or the break. That touch is taken back, and tried again.
-    while not tab.stop_a_glide_on(DRILL_BREAK):
+    while not tab.stop_a_glide(flick, DRILL_BREAK):
         if tab.marks() != marks:
             tab.click("Undo")
     expect((tab.fractures(), tab.marks() == marks), (27, True))
@@ -33,14 +48,16 @@ def a_touch_that_stops_a_glide_marks_nothing(tool, open_tab):
 
 
 CASES = [
-    functools.partial(a_touch_that_stops_a_glide_marks_nothing, "Natural"),
-    functools.partial(a_touch_that_stops_a_glide_marks_nothing, "Erase"),
+    functools.partial(a_touch_that_stops_a_glide_marks_nothing, tool, flick)
+    for tool in ["Natural", "Erase"]
+    for flick in [flick_up_to_the_tray, flick_while_zoomed]
 ]
 
 # Notes how the last finger landed: how long after a scroll, and in which row of the tray.
 LANDING = """{
   let scrolledAt = -Infinity
-  addEventListener("scroll", event => scrolledAt = event.timeStamp, true)
+  for (const scroller of [window, visualViewport])
+    scroller.addEventListener("scroll", event => scrolledAt = event.timeStamp)
   addEventListener("pointerdown", event => {
     const tray = all("#tray")[0].getBoundingClientRect()
     const row = Math.floor(((event.clientY - tray.y) * 1120 / tray.width - 22) / 104)
@@ -63,6 +80,12 @@ class Phone(Tab):
         self.call("Emulation.setTouchEmulationEnabled", enabled=True, maxTouchPoints=5)
         time.sleep(1)
 
+    def spot(self, at):
+        """A touch is placed in the part of the window that the zoom leaves in view."""
+        x, y = super().spot(at)
+        left, top = self.run("[visualViewport.offsetLeft, visualViewport.offsetTop]")
+        return x - left, y - top
+
     def touch(self, kind, *points, **timing):
         """`points` has every finger that's down, in the order that they landed."""
         fingers = [{"id": id, "x": x, "y": y} for id, (x, y) in enumerate(points)]
@@ -75,22 +98,20 @@ class Phone(Tab):
             self.touch("Move" if step else "Start", point, timestamp=start + step / 60)
         self.touch("End", timestamp=start + len(path) / 60)
 
-    def stop_a_glide_on(self, at):
-        """Flicks toward the top, and returns whether a finger then caught the gliding row."""
-        self.run("scrollTo(0, 700)")
-        time.sleep(0.2)
-        self.slide([(200, y) for y in range(300, 520, 30)])
+    def stop_a_glide(self, flick, at):
+        """Returns whether the finger caught the row while it was still gliding."""
+        flick(self)
 
         # A finger can hit a row once the glide has slowed.
         last_y, (x, y) = -1000, self.spot(at)
-        while y - last_y > 12:
+        while abs(y - last_y) > 12:
             time.sleep(0.05)
             last_y, (x, y) = y, self.spot(at)
         self.touch("Start", (x, y))
         time.sleep(0.05)
         self.touch("End")
         landing = self.run("landing")
-        return y > last_y and landing["row"] == at // 100 and landing["pause"] < 200
+        return y != last_y and landing["row"] == at // 100 and landing["pause"] < 200
 
     def marks(self):
         return self.run("all('.ribbon, .break, .depth-tag, .loss-tag').map(it => it.outerHTML)")

@@ -3,7 +3,7 @@
 // The example hole has its blocks at these positions, and it's logged as far as 39.50 m.
 //   0: 29.00 m, 257: 31.50, 500: 34.00, 757: 36.50, 1064: 39.50, 1271: 41.50, 1468: 43.40
 import json
-import test_tabs { BrowserTab, TestFile, css, open_tab }
+import test_tabs { BrowserTab, TestFile, css, open_blank_tab, open_tab }
 import ./logbook { Borehole }
 import ./rules/hole { Hole }
 import ./rules/samples { finished_example }
@@ -22,6 +22,14 @@ pub fn open_saved(take hole: Hole) -> BrowserTab {
 pub fn open_finished(water_level: Str) -> BrowserTab {
   tab = open_saved(finished_example())
   give(tab, "Water level", water_level)
+  tab
+}
+
+pub fn open_phone() -> BrowserTab {
+  tab = open_blank_tab()
+  tab.add_touch_screen()
+  tab.resize(390, 800)
+  tab.visit("/")
   tab
 }
 

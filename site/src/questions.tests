@@ -1,5 +1,5 @@
-import test_tabs { BrowserTab, css, open_blank_tab, open_tab }
-import ./hands { mark, spot, tap }
+import test_tabs { BrowserTab, css, open_tab }
+import ./hands { mark, open_phone, spot, tap }
 import ./rules/hole { Hole }
 import ./rules/samples { small_core }
 
@@ -11,14 +11,6 @@ fn answer(tab: BrowserTab, text: Str) {
 }
 
 fn problem(tab: BrowserTab) -> Text { tab.texts(css("dialog .alert")).join("") }
-
-fn open_phone() -> BrowserTab {
-  tab = open_blank_tab()
-  tab.add_touch_screen()
-  tab.resize(390, 800)
-  tab.visit("/")
-  tab
-}
 
 test "a block offers what's written on it, and marking it gives the core above it depths" {
   tab = open_tab("/")
