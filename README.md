@@ -37,6 +37,14 @@ The page opens on an example with two runs left to log. **Next to log** leads th
 
 **Check my marks** compares your log with what the generator put in the core. **New hole** drills up to six trays in one of three kinds of ground. **Export** gives pictures, CSV sheets or a printed report. **Guide** lists the keys. While they're in use, a yellow cursor shows their place on the tray, and a white outline shows what Enter would mark.
 
+## What doesn't mark
+
+The page can't always tell whether a press on the tray was meant. So once it has moved under your hand, the tray waits **half a second**:
+
+- A finger or a pen marks nothing if it lands that soon after a scroll, however long it then stays. A mouse needn't wait for a scroll.
+
+A drag is dropped if the tray scrolls by over a centimeter of core while it's held.
+
 ## Drafts
 
 A log is a draft while it has any of these, from its first marked block to its last, both included:

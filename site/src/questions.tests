@@ -1,5 +1,5 @@
-import test_tabs { BrowserTab, css, open_tab }
-import ./hands { mark, open_phone, spot, tap }
+import test_tabs { BrowserTab, css, open_tab, wait }
+import ./hands { mark, open_phone, point, spot, tap }
 import ./rules/hole { Hole }
 import ./rules/samples { small_core }
 
@@ -52,6 +52,10 @@ test "wherever a tap opens a question, the question is left waiting for its answ
     tab.click(tool)
     for height in [560, 680, 800] {
       tab.resize(390, height)
+
+      // It may take a scroll to reach the place, and that has to be over before the tap.
+      point(tab, at)
+      wait(1s)
       tap(tab, at)
       expect is_waiting_for_an_answer(tab)
       tab.press("escape")
@@ -60,6 +64,7 @@ test "wherever a tap opens a question, the question is left waiting for its answ
 
   // The finger can also land on something that its own touch takes away, as it does this outline.
   for target in ["Enlarge the tray", css(".zone:first-child")] { tab.click(target) }
+  wait(1s)
   (x, y) = spot(311)
   tab.finger_down(css("#tray"), x, y - 31.0)
   tab.finger_up()

@@ -7,6 +7,7 @@ import ../rules/lengths { Span }
 import ./layout { by_row, core_height, place, position_at, units_per_cm }
 import ./marks { Marks }
 import ./scenery { Contents, EmptyTray }
+import ./strays { is_stray }
 
 // A meter of core is small on a phone, so there it can be enlarged, and scrolled sideways.
 pub view Tray() {
@@ -18,12 +19,19 @@ pub view Tray() {
   </button>
 }
 
+// How far the tray has moved in the window between two of its events, in pixels.
+fn shift_between(first: PointerEvent, second: PointerEvent) -> F64 {
+  across = (second.client_x - second.x) - (first.client_x - first.x)
+  down = (second.client_y - second.y) - (first.client_y - first.y)
+  max(across.abs(), down.abs())
+}
+
 view Drawing() {
   live rows = tray_span(bench.tray)
 
   // Only the pointer that began a drag can go on with it, so a resting palm marks nothing.
   var dragger: Int? = none
-  var pressed_y = 0.0
+  var pressed = PointerEvent {}
 
   // A mouse or a finger shows its own place, but the keys need a cursor.
   var is_using_keys = false
@@ -44,16 +52,20 @@ view Drawing() {
     // A drag that no pointer began is the keys', which the mouse shouldn't stretch by accident.
     if @dragger is none { bench.cancel_drag() }
     scale = F64(layout.width) / event.width
+    centimeter = F64(units_per_cm) / scale
+
+    // A tray that scrolls under the pointer would stretch the drag, though her hand is still.
+    if shift_between(@pressed, event) > centimeter { bench.cancel_drag() }
 
     // The next row is a meter further on, so a hand that slips by a centimeter stays in its own.
-    is_slip = @dragger is not none and (event.y - @pressed_y).abs() * scale <= F64(units_per_cm)
-    y = if is_slip { @pressed_y } else { event.y }
+    is_slip = @dragger is not none and (event.y - @pressed.y).abs() <= centimeter
+    y = if is_slip { @pressed.y } else { event.y }
     bench.point_at(position_at(bench.tray, event.x * scale, y * scale))
   }
 
   fn press(event: PointerEvent) {
-    if event.button != 0 or is_ignored(event) { return }
-    (@dragger, @pressed_y) = (event.id, event.y)
+    if event.button != 0 or is_ignored(event) or is_stray(event) { return }
+    (@dragger, @pressed) = (event.id, event)
     follow(event)
     bench.begin_drag()
   }
