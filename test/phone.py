@@ -1,5 +1,5 @@
 #!/usr/bin/env python3
-"""Touches the built site on an emulated phone. In a page test, the page never glides."""
+"""Touches the built site on an emulated phone. In a page test, nothing glides or stays zoomed."""
 import functools
 import time
 
@@ -7,6 +7,8 @@ from chromium import Tab, expect, run_cases
 
 # The drill break at tray 1, row 2, 46 cm.
 DRILL_BREAK = 146
+
+BEST_ZONE = ["32.13–32.66 m", "9 fractures in 53 cm, 5 stained"]
 
 
 def flick_up_to_the_tray(tab):
@@ -47,10 +49,33 @@ def a_touch_that_stops_a_glide_marks_nothing(tool, flick, open_tab):
     expect(tab.fractures(), 29)
 
 
+def a_pinch_only_zooms(tool, second_at, spread, open_tab):
+    tab = open_tab()
+    tab.click(tool)
+    marks = tab.marks()
+    (first, y), (second, _) = tab.spot(240), tab.spot(second_at)
+
+    tab.touch("Start", (first, y))
+    for moved in range(5, 21, 5):
+        tab.touch("Move", (first - moved, y))
+    tab.touch("Start", (first - 20, y), (second, y))
+    for moved in range(5, spread + 1, 5):
+        tab.touch("Move", (first - 20 - moved, y), (second + moved, y))
+    tab.touch("End")
+
+    tab.wait_for("visualViewport.scale > 1")
+    expect(tab.texts(".zone:first-child :is(strong, small)")[:2], BEST_ZONE)
+    expect(tab.marks() == marks, True)
+
+
 CASES = [
     functools.partial(a_touch_that_stops_a_glide_marks_nothing, tool, flick)
     for tool in ["Natural", "Erase"]
     for flick in [flick_up_to_the_tray, flick_while_zoomed]
+]
+CASES += [
+    functools.partial(a_pinch_only_zooms, "Natural", 270, 30),
+    functools.partial(a_pinch_only_zooms, "Erase", 260, 60),
 ]
 
 # Notes how the last finger landed: how long after a scroll, and in which row of the tray.
