@@ -91,14 +91,14 @@ test "a press is a click until it has moved over a centimeter, up or down as wel
   }
 }
 
-test "a second finger doesn't take over a drag" {
+test "a second finger ends a drag, and doesn't take it over" {
   tab = open_tab("/")
   ((x, y), (palm_x, palm_y)) = (spot(48), spot(190))
   tab.finger_down(css("#tray"), x, y)
   tab.finger_down(css("#tray"), palm_x, palm_y, finger: 2)
   tab.finger_up(finger: 2)
   tab.finger_up()
-  expect pins(tab) == [7, 5, 6]
+  expect pins(tab) == [6, 5, 7] and tab.is_disabled("Undo")
 }
 
 test "the lens turns a place in the tray into a depth, and says what's there" {

@@ -80,3 +80,53 @@ test "a scroll doesn't stretch the mouse's press into a drag, or stop its next c
     expect took_effect(tab)
   }
 }
+
+// Where another finger, or a palm, is during a touch.
+type Other = on_the_tray | off_the_tray | after_scrolling
+
+fn put_down(tab: BrowserTab, other: Other) {
+  target = if other == :on_the_tray { css("#tray") } else { css(".lens") }
+  tab.finger_down(target, 200.0, 70.0, finger: 2)
+  if other == :after_scrolling {
+    tab.finger_move(target, 200.0, 20.0, finger: 2)
+    wait(1s)
+  }
+}
+
+test "a touch marks nothing if another finger was down for any of it, anywhere on the page" {
+  set_time_limit(120s)
+  tab = open_phone()
+  other = each(Other.on_the_tray, :off_the_tray, :after_scrolling)
+  (x, y) = spot(146)
+  for lands_first in [true, false] {
+    for lifting in [[1, 2], [2, 1]] {
+      for drags in [true, false] {
+        wait(1s)
+        if lands_first { put_down(tab, other) }
+        tab.finger_down(css("#tray"), if drags { x + 60.0 } else { x }, y)
+        if drags { tab.finger_move(css("#tray"), x, y) }
+        if not lands_first { put_down(tab, other) }
+        for finger in lifting { tab.finger_up(finger: finger) }
+        expect not took_effect(tab)
+      }
+    }
+  }
+
+  wait(1s)
+  touch(tab, 146, drags: false)
+  expect took_effect(tab)
+}
+
+test "with any tool, a finger that comes back while the other stays down marks nothing either" {
+  set_time_limit(120s)
+  tab = open_phone()
+  for (tool, at) in uses {
+    tab.click(tool)
+    put_down(tab, :on_the_tray)
+    for _ in 0..2 { touch(tab, at, drags: false) }
+    tab.finger_up(finger: 2)
+    expect not took_effect(tab)
+    touch(tab, at, drags: false)
+    expect took_effect(tab)
+  }
+}
