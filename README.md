@@ -43,7 +43,7 @@ The page can't always tell whether a press on the tray was meant. So once it has
 
 - A finger or a pen marks nothing if it lands that soon after a scroll, however long it then stays. A mouse needn't wait for a scroll.
 
-A drag is dropped if the tray scrolls by over a centimeter of core while it's held.
+Once a second finger is down, anywhere on the page, that touch marks nothing, even if it's only a resting palm. A drag is also dropped if the tray scrolls by over a centimeter of core while it's held.
 
 ## Drafts
 

@@ -1,5 +1,6 @@
 // Presses that land on the tray, but may not have been meant for it.
 import browser
+import ../bench
 
 // How long the tray waits once the page has moved under her hand, in milliseconds.
 const settling_time = 500.0
@@ -12,6 +13,10 @@ task listen {
   if window.visual_viewport is some(viewport) {
     viewport.on_scroll(_ => @scrolled_at = window.performance.now())
   }
+
+  // A second finger anywhere means a pinch or a palm. This comes after that finger's own
+  // pointerdown, so it drops the drag whichever of them began it.
+  window.on_touchstart(event => if event.touches.size > 1 { bench.cancel_drag() }, passive: true)
 }
 
 // A finger or a pen may have come down only to stop a scroll. A mouse never does.

@@ -29,7 +29,7 @@ fn shift_between(first: PointerEvent, second: PointerEvent) -> F64 {
 view Drawing() {
   live rows = tray_span(bench.tray)
 
-  // Only the pointer that began a drag can go on with it, so a resting palm marks nothing.
+  // Only the pointer that began a drag can go on with it, so a palm can't stretch the mouse's.
   var dragger: Int? = none
   var pressed = PointerEvent {}
 
