@@ -1,5 +1,5 @@
 import test_tabs { BrowserTab, css, open_tab, wait }
-import ./hands { mark, open_phone, point, spot, tap }
+import ./hands { exported, mark, open_finished, open_phone, point, spot, tap }
 import ./rules/hole { Hole }
 import ./rules/samples { small_core }
 
@@ -167,4 +167,44 @@ test "a refusal offers a depth that's then accepted, or else blames the other bl
       expect hole.mark_block(Block { at, depth }) succeeds
     }
   }
+}
+
+// The dialog has gone by the second click.
+fn double_click_save(tab: BrowserTab) {
+  tab.hover("Save")
+  for _ in 0..2 {
+    tab.pointer_down()
+    tab.pointer_up()
+    wait(100ms)
+  }
+}
+
+fn losses(tab: BrowserTab) -> List<Text> {
+  rows = exported(tab, "Layers (CSV)").text().lines().map(it => Text(it))
+  rows.filter(it => it.lower_ascii().contains("lost"))
+}
+
+fn order(tab: BrowserTab) -> Text { tab.texts(css(".well-design .notes p")).join(" ") }
+
+test "a double click on Save changes just that loss, and a click a second later marks another" {
+  set_time_limit(120s)
+  tab = open_finished("20")
+  (width, height) = each((1366, 768), (1280, 720))
+  tab.resize(width, height)
+
+  // With the page at its top, Save is over a break.
+  tab.hover(css("h1"))
+  mark(tab, "Loss", 306)
+  tab.type("Length in centimeters", "20")
+  double_click_save(tab)
+  expect losses(tab) == ["31.90,32.10,Core lost", `33.97,34.00,"Lost, not placed"`]
+  expect order(tab) == "Order 6 m of screen and 36 m of plain casing."
+  tab.click("Undo")
+  expect losses(tab) == ["31.90,32.13,Core lost"]
+
+  tab.click("Redo")
+  wait(1s)
+  mark(tab, "Loss", 400)
+  expect losses(tab) == ["31.90,32.10,Core lost", "33.00,33.03,Core lost"]
+  expect order(tab) == "Order 7 m of screen and 35 m of plain casing."
 }
