@@ -1,7 +1,7 @@
 // A press marks the core only if it was meant to. Each test tries many that weren't, and then sees
 // that the same press does mark when it is.
-import test_tabs { BrowserTab, css, wait }
-import ../hands { hold, open_phone, spot }
+import test_tabs { BrowserTab, css, role, wait }
+import ../hands { hold, open_phone, pins, spot }
 
 with test_tabs
 
@@ -129,4 +129,92 @@ test "with any tool, a finger that comes back while the other stays down marks n
     touch(tab, at, drags: false)
     expect took_effect(tab)
   }
+}
+
+fn press(tab: BrowserTab, target: Str, by_finger: Bool) {
+  if by_finger { tab.tap(target) } else { tab.click(target) }
+}
+
+fn press_tray(tab: BrowserTab, at: Int, by_finger: Bool) {
+  if by_finger { return touch(tab, at, drags: false) }
+  hold(tab, at, at)
+  tab.pointer_up()
+}
+
+// Each list of presses ends with one on something that then goes away.
+fn dismissals() -> List<List<Text>> {
+  [
+    ["Check my marks", "Close"],
+    ["Guide", "Close"],
+    ["New hole", "Cancel"],
+    ["Boreholes", "Rename…", "Cancel"],
+    ["Boreholes", "Rename…", "Rename"],
+    ["Boreholes", "Delete…", "Cancel"],
+    ["Boreholes", "Delete…", "Delete"],
+    ["Boreholes", role(:menuitemradio)],
+    ["Export", "Runs (CSV)"],
+    [css("#tray"), "Dismiss"],
+    ["Enlarge the tray"],
+    ["Fit the tray, to drag along it"],
+    [css(".zone:first-child")],
+    ["New hole", "Drill it"],
+  ]
+}
+
+test "the tray ignores a press for half a second after one on anything that then went away" {
+  set_time_limit(120s)
+  tab = open_phone()
+  by_finger = each(false, true)
+  tab.click("Block")
+  for targets in dismissals() {
+    for target in targets {
+      wait(1s)
+      press(tab, target, by_finger)
+    }
+
+    wait(400ms)
+    press_tray(tab, 3, by_finger)
+    expect (targets, tab.is_visible("Depth block")) == (targets, false)
+    wait(1s)
+    press_tray(tab, 3, by_finger)
+    expect (targets, took_effect(tab)) == (targets, true)
+  }
+}
+
+test "and after any press that ends one of the tray's own questions, but not after a key" {
+  set_time_limit(120s)
+  tab = open_phone()
+  by_finger = each(false, true)
+  tab.click("Block")
+  for ending in ["Save", "Cancel", "outside", "enter", "escape"] {
+    wait(1s)
+    press_tray(tab, 3, by_finger)
+    wait(1s)
+    is_key = ending is "enter" | "escape"
+    if is_key {
+      tab.press(ending)
+    } else if ending == "outside" {
+      tab.point_at(css("dialog"), 100.0, -50.0)
+      tab.pointer_down()
+      tab.pointer_up()
+    } else {
+      press(tab, ending, by_finger)
+    }
+
+    press_tray(tab, 3, by_finger)
+    expect (ending, took_effect(tab)) == (ending, is_key)
+  }
+}
+
+test "quick presses on a still page all count, from one control to the tray and back" {
+  set_time_limit(120s)
+  tab = open_phone()
+  by_finger = each(false, true)
+  for (control, at) in [("Stained", 48), ("Undo", 92), ("Tray 1", 146), ("Natural", 310)] {
+    press(tab, control, by_finger)
+    press_tray(tab, at, by_finger)
+  }
+
+  press_tray(tab, 332, by_finger)
+  expect pins(tab) == [8, 5, 5]
 }
