@@ -42,6 +42,7 @@ The page opens on an example with two runs left to log. **Next to log** leads th
 The page can't always tell whether a press on the tray was meant. So once it has moved under your hand, the tray waits **half a second**:
 
 - A finger or a pen marks nothing if it lands that soon after a scroll, however long it then stays. A mouse needn't wait for a scroll.
+- No press marks that soon after a click or a tap on something that then went away, such as a dialog or a menu. It could be the rest of a double click.
 
 Once a second finger is down, anywhere on the page, that touch marks nothing, even if it's only a resting palm. A drag is also dropped if the tray scrolls by over a centimeter of core while it's held.
 

@@ -1,4 +1,4 @@
-import test_tabs { css, open_tab }
+import test_tabs { css, open_tab, wait }
 import ./hands { pins, spot }
 
 with test_tabs
@@ -55,6 +55,7 @@ test "on a phone the tray can be enlarged, and a tap still finds its break" {
   tab.resize(390, 800)
   tab.click("Enlarge the tray")
   expect tab.bounding_box(css("#tray")).width > 800.0
+  wait(1s)
   (x, y) = spot(310)
   tab.finger_down(css("#tray"), x, y)
   tab.finger_up()
