@@ -73,7 +73,7 @@ class Tab:
             self.call("Input.dispatchMouseEvent", type=event, x=x, y=y, button="left", clickCount=1)
 
     def give_water_level(self, typed):
-        self.run("all('.well-design input')[0].focus()")
+        self.run("all('.well-design input')[0].focus(); document.activeElement.select()")
         self.call("Input.insertText", text=typed)
         self.run("document.activeElement.blur()")
 

@@ -6,6 +6,7 @@ from chromium import Tab, expect, run_cases
 
 WARNING = "The saved holes couldn't be read, so some may be missing. Reload to try again."
 NOT_SAVED = "That wasn't saved"
+NOT_DELETED = "The hole wasn't deleted, since another tab may have changed it. Reload first."
 
 # The example has drill breaks at these positions, in its first row and its second.
 FIRST, SECOND, THIRD = 48, 92, 146
@@ -70,6 +71,33 @@ def no_change_replaces_what_another_tab_saved_and_this_one_could_not_read(change
     expect(behind.marks(), [FIRST, SECOND, THIRD])
 
 
+def a_tab_that_is_out_of_date_refuses_to_delete(open_tab):
+    behind = open_tab()
+    behind.finish_example()
+    ahead = open_tab()
+    ahead.wait_for("all('.well-design input')[0].value == '20.00'")
+    behind.set_refusing(True)
+    ahead.save(lambda: ahead.give_water_level("25"))
+    behind.wait_for("all('.app > .alert').length")
+
+    writes = behind.run("writes")
+    delete(behind)
+    behind.wait_for(f"writes > {writes} || all('.toast').length")
+    expect(behind.texts(".toast span"), [NOT_DELETED])
+
+    behind.set_refusing(False)
+    behind.reload()
+    expect(behind.water_level(), "25.00")
+    behind.save(lambda: delete(behind))
+    behind.reload()
+    expect(behind.water_level(), "")
+
+
+def delete(tab):
+    for label in ["Boreholes", "Delete…", "Delete"]:
+        tab.click(label)
+
+
 def rename(tab):
     for label in ["Boreholes", "Rename…", "Rename"]:
         tab.click(label)
@@ -86,6 +114,7 @@ CHANGES = [
 CASES = [
     a_mark_after_a_refused_read_spares_the_saved_example,
     a_refused_read_does_not_forget_the_open_hole,
+    a_tab_that_is_out_of_date_refuses_to_delete,
 ]
 CASES += [
     functools.partial(no_change_replaces_what_another_tab_saved_and_this_one_could_not_read, change)
@@ -125,6 +154,9 @@ class RefusingTab(Tab):
         pins = self.run("all('#tray .break.natural').map(it => it.getAttribute('transform'))")
         place = lambda at: f"translate({60 + at % 100 * 10} {46 + at // 100 * 104})"
         return [at for at in [FIRST, SECOND, THIRD] if any(it.startswith(place(at)) for it in pins)]
+
+    def water_level(self):
+        return self.run("all('.well-design input')[0].value")
 
     def warnings(self):
         return self.run("all('.app > .alert').map(it => it.innerText)")
