@@ -5,8 +5,8 @@ import functools
 from chromium import Tab, expect, run_cases
 
 WARNING = "The saved holes couldn't be read, so some may be missing. Reload to try again."
-NOT_SAVED = "That wasn't saved"
 NOT_DELETED = "The hole wasn't deleted, since another tab may have changed it. Reload first."
+REFUSED = "/That wasn't saved|The hole wasn't deleted/.test(document.body.innerText)"
 
 # The example has drill breaks at these positions, in its first row and its second.
 FIRST, SECOND, THIRD = 48, 92, 146
@@ -59,7 +59,7 @@ def no_change_replaces_what_another_tab_saved_and_this_one_could_not_read(change
 
     writes = behind.run("writes")
     change(behind)
-    behind.wait_for(f"writes > {writes} || document.body.innerText.includes({NOT_SAVED!r})")
+    behind.wait_for(f"writes > {writes} || {REFUSED}")
     ahead.reload()
     expect(ahead.marks_of_every_hole(), [[FIRST, SECOND]])
 
@@ -93,6 +93,38 @@ def a_tab_that_is_out_of_date_refuses_to_delete(open_tab):
     expect(behind.water_level(), "")
 
 
+def no_answer_to_a_question_harms_unread_work(item, is_saved, is_asked_first, open_tab):
+    """The tab can fall behind while the question is open, even on an example that isn't saved."""
+    behind = open_tab()
+    if is_saved:
+        behind.save(lambda: behind.mark(FIRST))
+    ahead = open_tab()
+
+    def ask():
+        behind.click("Boreholes")
+        behind.wait_for("all('[role=menuitem]').length")
+        expect(behind.texts("[role=menuitem]"), MENU)
+        behind.click(item)
+
+    def fall_behind():
+        behind.set_refusing(True)
+        ahead.save(lambda: ahead.mark(SECOND))
+        behind.wait_for("all('.app > .alert').length")
+
+    for step in [ask, fall_behind] if is_asked_first else [fall_behind, ask]:
+        step()
+    work = ahead.marks()
+    behind.click(item.rstrip("…"))
+
+    # A save of its own, which is stored after any that the answer made.
+    behind.wait_for("!all('dialog[open]').length")
+    behind.click("New hole")
+    behind.click("Drill it")
+    ahead.wait_for_hole("Borehole 1")
+    ahead.reload()
+    expect([marks for marks in ahead.marks_of_every_hole() if SECOND in marks], [work])
+
+
 def delete(tab):
     for label in ["Boreholes", "Delete…", "Delete"]:
         tab.click(label)
@@ -108,8 +140,12 @@ CHANGES = [
     lambda tab: tab.click("Undo"),
     lambda tab: tab.click("Redo"),
     rename,
+    delete,
     lambda tab: tab.give_water_level("20"),
 ]
+
+# All that the holes' menu can do to one.
+MENU = ["Rename…", "Delete…"]
 
 CASES = [
     a_mark_after_a_refused_read_spares_the_saved_example,
@@ -119,6 +155,12 @@ CASES = [
 CASES += [
     functools.partial(no_change_replaces_what_another_tab_saved_and_this_one_could_not_read, change)
     for change in CHANGES
+]
+CASES += [
+    functools.partial(no_answer_to_a_question_harms_unread_work, item, is_saved, is_asked_first)
+    for item in MENU
+    for is_saved in [True, False]
+    for is_asked_first in [True, False]
 ]
 
 # Reads fail while the tab's flag is set. Writes still work, which is what could do harm.
@@ -160,6 +202,10 @@ class RefusingTab(Tab):
 
     def warnings(self):
         return self.run("all('.app > .alert').map(it => it.innerText)")
+
+    def wait_for_hole(self, name):
+        self.click("Boreholes")
+        self.wait_for(f"all('[role=menuitemradio]').some(it => it.innerText.includes({name!r}))")
 
     def open_hole(self, index):
         """Gives the hole's marks, or None if the list has no such hole."""

@@ -246,6 +246,18 @@ test "nor are they saved over the example that took its place, if that can't be 
   expect pins(tab) == [6, 6, 6] and tab.stored_file(file)?.text() == "damaged"
 }
 
+test "an answer leaves a hole alone if it became unreadable while the question was open" {
+  tab = open_tab("/")
+  mark(tab, "Natural", 48)
+  (item, answer) = each(("Rename…", "Rename"), ("Delete…", "Delete"))
+  for target in ["Boreholes", item] { tab.click(target) }
+  tab.store_file("boreholes/example", "from a newer page".bytes)
+  expect becomes_true(2s, () => tab.is_visible("1 saved hole couldn't be read by this page."))
+  tab.click(answer)
+  tab.reload()
+  expect tab.stored_file("boreholes/example")?.text() == "from a newer page"
+}
+
 // It has 2 cm of core, in a run from 100 cm to `bottom`.
 fn saved_hole(bottom: Int) -> Text {
   block = "null,null,null,null,null,null,null"
