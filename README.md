@@ -84,11 +84,11 @@ A design carries the log's draft warning. It has one of its own if the hole's fi
 
 ## Saving
 
-With one tab, a reload opens the hole that was open. A saved hole is never overwritten because it couldn't be read:
+With one tab, a reload opens the hole that was open. A saved hole is never overwritten or deleted because it couldn't be read:
 
 - Each is checked as it's read: its core has to be in order, its marks in place, and its blocks far enough apart. One that fails is left in the browser, and the page says that it couldn't be read. It can't be downloaded or deleted.
 - If the browser refuses a read, the page says so. With no hole to show, it shows the example, and marks on that are saved as a separate hole. If that's left untouched, a reload that can read goes back to the hole that was open before.
-- If another tab has saved too, the holes that this one shows may be out of date. It then refuses to mark, rename or otherwise change them until it can read again.
+- If another tab has saved too, the holes that this one shows may be out of date. It then refuses to mark, rename, delete or otherwise change them until it can read again.
 
 ## The rules
 

@@ -23,6 +23,9 @@ live other_tabs = storage.watch("boreholes/", on.outside_change: @has_another_ta
 
 var has_another_tab_saved = false
 
+// After a refused read, this tab's copy may lack what another has saved.
+live is_out_of_date = @saved.is_unavailable and @has_another_tab_saved
+
 // The example stands in while nothing is saved, and is saved like any other once it's changed. All
 // tabs give it the same id, unless it would then be saved over a hole that couldn't be read.
 live example_id = if @saved.is_unavailable or @saved.unreadable.has("example") {
@@ -88,9 +91,7 @@ pub fn open(id: Str) {
 // Every save comes through here, and none replaces a hole that couldn't be read.
 fn store(id: Str, take borehole: Borehole) {
   is_new = not @saved.all.has(id)
-
-  // After a refused read, this tab's copy may lack what another has saved.
-  if not is_new and @saved.is_unavailable and @has_another_tab_saved {
+  if not is_new and @is_out_of_date {
     @history.clear()
     toasts.show("That wasn't saved, since another tab may have changed this hole. Reload first.")
     return
@@ -116,6 +117,12 @@ pub fn rename(id: Str, title: Str) {
 }
 
 pub fn delete(id: Str) {
+  // While she was being asked, another tab may have saved under this id, even the example's.
+  if @is_out_of_date or @saved.unreadable.has(id) {
+    toasts.show("The hole wasn't deleted, since another tab may have changed it. Reload first.")
+    return
+  }
+
   @saved.remove(id)
   @history.clear()
 }
