@@ -1,3 +1,4 @@
+import random
 import test_tabs { becomes_true, css, open_tab, role }
 import ../hands { give, given, mark, pins }
 
@@ -87,4 +88,99 @@ test "two tabs build on each other's entries, and what's being typed outlasts th
   expect becomes_true(2s, () => given(second) == ["20.00", "3"])
   expect given(first) == ["20.00", "3"] and pins(second) == [7, 5, 6] and second.is_disabled("Undo")
   expect first.value("Pump depth") == "24.00" and second.value("Pump depth") == "24.00"
+}
+
+// A plain model of undo. A version has what the three fields show, and whether a break is stained.
+data Version { entries: List<Text> = ["", "", ""], is_stained: Bool = false }
+
+data Model {
+  past: List<Version> = [],
+  saved: Version = Version {},
+  future: List<Version> = [],
+  focus: Size? = none,
+  typed: Text? = none,
+}
+
+const labels: List<Text> = ["Water level", "Screen on hand", "Pump depth"]
+
+fn Model.change(edit self, take next: Version) {
+  if next == @saved { return }
+  @past.push(replace(edit @saved, next))
+  @future.clear()
+}
+
+fn Model.take_entry(edit self) {
+  (some(field), some(typed)) = (@focus, @typed.take()) else return
+  if typed == "x" { return }
+  var next = @saved
+  next.entries[field] = if typed == "" or field == 1 { typed } else { "{typed.first_bytes(1)}.00" }
+  @change(next)
+}
+
+fn Model.shown(self) -> List<Text> {
+  var shown = @saved.entries
+  if (@focus, @typed) is (some(field), some(typed)) { shown[field] = typed }
+  shown
+}
+
+fn Model.press(edit self, key: Str) {
+  is_typing = @shown() != @saved.entries
+  match key {
+    "enter" => @take_entry()
+    "ctrl+z" => {
+      @typed = none
+      if not is_typing and @past.pop() is some(last) { @future.push(replace(edit @saved, last)) }
+    }
+    "ctrl+shift+z" if not is_typing => {
+      @typed = none
+      if @future.pop() is some(next) { @past.push(replace(edit @saved, next)) }
+    }
+    else => {}
+  }
+}
+
+test "whatever is typed, the keys take back changes in order, and each field shows what it should" {
+  set_time_limit(120s)
+  tab = open_tab("/")
+  var rng = random.new(each(1, 2, 3)), model = Model {}
+  for _ in 0..60 {
+    match rng.below(10) {
+      0 => {
+        model.take_entry()
+        model.focus = none
+        mark(tab, if model.saved.is_stained { "Drill" } else { "Stained" }, 48)
+        model.change(Version { ..model.saved, is_stained: not model.saved.is_stained })
+      }
+      1..=4 => {
+        field = rng.below(3)
+        if model.focus != field { model.take_entry() }
+        choices: List<Text> = ["2", "3", "", "x", model.saved.entries[field]]
+        typed = choices[rng.below(5)]
+        for text in ["9", typed] { tab.type(labels[field], text) }
+        (model.focus, model.typed) = (field, typed)
+      }
+      else => {
+        keys = ["ctrl+z", "ctrl+z", "ctrl+shift+z", "ctrl+y", "enter"]
+        key = keys[rng.below(if model.focus is none { 4 } else { 5 })]
+        tab.press(key)
+        model.press(key)
+      }
+    }
+
+    expect labels.map(it => tab.value(it)) == model.shown()
+    expect (pins(tab)[1] == 6) == model.saved.is_stained
+    expect tab.is_disabled("Undo") == model.past.is_empty()
+    expect tab.is_disabled("Redo") == model.future.is_empty()
+    if model.focus is some(field) { expect tab.is_focused(labels[field]) }
+  }
+}
+
+test "the browser's own undo and redo don't reach an entry from elsewhere, as from a dialog" {
+  tab = open_tab("/")
+  give(tab, "Screen on hand", "3")
+  tab.click("New hole")
+  tab.press("ctrl+z")
+  tab.click("Cancel")
+  tab.press("ctrl+y")
+  expect given(tab) == ["", "3"] and not tab.is_focused("Screen on hand")
 }
