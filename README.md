@@ -65,6 +65,8 @@ Unnamed rock doesn't make a draft. Nor does a wrong name, cause or length of los
 
 **Well design** follows the marks, once there's a log and a water level. That's the deepest that the water falls, while pumping in the dry season. The screen on hand is whole meters from 1 to 99, or blank for no limit. The pump depth is typed like the water level, to the centimeter, and may be blank too. All three can be given before there's a design, are saved with the hole, and are covered by undo. An entry is taken at Enter, or on leaving its field. A bad one is refused, and the field goes back to what it had.
 
+While one of those fields shows just what's saved, Ctrl+Z and Ctrl+Shift+Z there do what Undo and Redo do. Otherwise Ctrl+Z first takes back all that's being typed, and Ctrl+Shift+Z does nothing. The browser's own undo never changes an entry that has been taken.
+
 Pipe comes in 1 m lengths, with joints at whole meters from the ground. A fracture on a joint belongs to the meter below.
 
 1. A meter is wanted if it holds a fracture of a zone, or any "Core lost". "Lost, not placed" doesn't count.

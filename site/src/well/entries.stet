@@ -1,4 +1,5 @@
 // The three things that the technician gives for a design.
+import browser
 import widgets/shortcuts
 import ../logbook
 import ../rules/hole { ScreenOnHand }
@@ -50,17 +51,27 @@ pub view Entries() {
   </div>
 }
 
+// Writes in the field that an event came from.
+fn set_text(handle: EventHandle, text: Str) {
+  if browser.event_of(handle)?.target?.as<HTMLInputElement>() is some(input) { input.value = text }
+}
+
+// The browser has one undo for all the fields, so from its menu or from another field it could
+// rewrite an entry that was taken long ago.
+fn refuse_browser_undo(handle: EventHandle) {
+  edit_event = browser.event_of(handle)?.as<InputEvent>() else return
+  if edit_event.input_type.starts_with("history") { edit_event.prevent_default() }
+}
+
 // After a refusal, the field goes back to what's saved.
 view Entry(field: Field, saved: Text) {
   var refused: Text? = none
-  var is_typing = false
 
-  // A field keeps these keys for its own text, which is no use once its entry has been taken.
-  fn undo_or_redo(event: KeyEvent) {
-    if @is_typing { return }
+  // What's being typed is taken back first, all at once. After that, the keys are the buttons.
+  fn undo_or_redo(event: KeyEvent, shown: Str) {
     match shortcuts.keys_of(event) {
-      some("mod+z") => logbook.undo()
-      some("mod+shift+z") => logbook.redo()
+      some("mod+z") => if shown == saved { logbook.undo() } else { set_text(event.handle, saved) }
+      some("mod+shift+z") => if shown == saved { logbook.redo() }
       else => return
     }
 
@@ -73,7 +84,7 @@ view Entry(field: Field, saved: Text) {
     @refused = none
   }
 
-  <div on.input={@is_typing = true} on.change={@is_typing = false} on.keydown={undo_or_redo(event)}>
+  <div>
     <label>
       {field.label}
       <span class="input">
@@ -82,6 +93,8 @@ view Entry(field: Field, saved: Text) {
           inputmode="decimal"
           autocomplete="off"
           value={saved}
+          on.keydown={undo_or_redo(event, value)}
+          on.beforeinput={if value == saved { refuse_browser_undo(event.handle) }}
           on.change={@refused = if enter(field, value) { none } else { value }}
         />
         <span>"m"</span>
