@@ -137,6 +137,8 @@ Nothing outside site/src/rules is proved. Tests cover the pointer, touch and the
 
 A page test can't make the browser refuse a read, so test/refused_read.py does, by making IndexedDB's reads throw in Chromium while its writes still work. Other ways of refusing are untested, such as storage that won't open at all, or a read that fails partway.
 
+That a scroll, a pinch or a double click marks nothing is only tested. Page tests try each kind of tool and each dialog, and test/phone.py adds real glides and zooms, in Chromium's emulation of a phone. No real phone or pen has been tried. The keys for undo are tested against a plain model.
+
 ## Where the brief was silent
 
 - Lengths are whole centimeters, and depths go to 300 m. Percentages are rounded down.
@@ -151,6 +153,6 @@ A page test can't make the browser refuse a read, so test/refused_read.py does, 
 
 ## The code
 
-In site/src, rules/ has all that's proved, with no vars or views. Read core, hole, runs and depth_log first, and then screens, well and design. The lemmas in rules/proofs can be skipped. logbook.stet has what's saved, and bench.stet the tool and the drag. tray/ and chart/ draw the core and the log, and well/ has the design's section and its picture.
+In site/src, rules/ has all that's proved, with no vars or views. Read core, hole, runs and depth_log first, and then screens, well and design. The lemmas in rules/proofs can be skipped. logbook.stet has what's saved, bench.stet the tool and the drag, and tray/strays.stet the presses to ignore. tray/ and chart/ draw the core and the log, and well/ has the design's section and its picture.
 
 It uses Stet's look, data_table, undo, dialog, menus, tabs, toasts, tooltips, shortcuts and icons. Two parts that might fit were left out. extra/zoomable pans by dragging, and here a drag marks the core. extra/panes fills a fixed frame, while this page scrolls and sizes the log by the window's height. The well's parts are a plain list and not a data_table, since they have one order, and have to print whole however many there are.

@@ -1,5 +1,7 @@
 # Reviews
 
+Since these were written, bugs 1 and 2 of the first review have been fixed, and so have bugs 1 to 3 of the second. README.md has what the owner decided. Still open are the first review's bug 3 and its click at the very end of a tray, and the second's bugs 4 and 5.
+
 ## 2027-01-08, of a437cf6
 
 Three bugs, and none is in the log's figures or the well's rules. All was tried on the built site, in Chromium.
