@@ -1,5 +1,6 @@
 import test_tabs { css, open_tab, wait }
-import ./hands { pins, spot }
+import ./eyes { pins }
+import ./hands { spot }
 
 with test_tabs
 

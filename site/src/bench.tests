@@ -1,5 +1,6 @@
 import test_tabs { css, open_tab }
-import ./hands { hold, mark, pins, point, spot, sweep }
+import ./eyes { pins }
+import ./hands { hold, mark, point, spot, sweep }
 
 with test_tabs
 

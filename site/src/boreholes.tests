@@ -1,25 +1,11 @@
 import json
 import test_tabs { BrowserTab, becomes_true, css, open_tab, role }
-import ./hands { mark, pins, sweep }
+import ./eyes { pins }
+import ./hands {
+  delete_hole, drill_hole, give_depth, mark, open_stored, pick_hole, rename_hole, sweep,
+}
 
 with test_tabs
-
-fn drill_hole(tab: BrowserTab, name: Str) {
-  tab.click("New hole")
-  tab.type("Name", name)
-  tab.type(css("dialog select"), "Volcanic highland")
-  tab.click("Drill it")
-}
-
-fn rename_hole(tab: BrowserTab, name: Str) {
-  for target in ["Boreholes", "Rename…"] { tab.click(target) }
-  tab.type("Name", name)
-  tab.click("Rename")
-}
-
-fn delete_hole(tab: BrowserTab) {
-  for target in ["Boreholes", "Delete…", "Delete"] { tab.click(target) }
-}
 
 // Where the open hole is saved.
 fn open_file(tab: BrowserTab) -> Text {
@@ -46,8 +32,7 @@ test "a new hole starts afresh, with no tray, tool or undo from the last" {
 
   tab.reload()
   expect tab.texts("Boreholes") == ["Market"]
-  tab.click("Boreholes")
-  tab.click(role(:menuitemradio, "Example: school borehole"))
+  pick_hole(tab, "Example: school borehole")
   expect pins(tab) == [6, 5, 7]
 }
 
@@ -65,20 +50,18 @@ test "a hole needs a name and a sensible number of trays" {
 test "a hole can be renamed, and is deleted only once that's confirmed" {
   tab = open_tab("/")
   drill_hole(tab, "Market")
-  for target in ["Boreholes", "Rename…"] { tab.click(target) }
-  tab.type("Name", "Clinic")
-  for target in ["Rename", "Boreholes", "Delete…", "Cancel"] { tab.click(target) }
+  rename_hole(tab, "Clinic")
+  for target in ["Boreholes", "Delete…", "Cancel"] { tab.click(target) }
   expect tab.texts("Boreholes") == ["Clinic"] and tab.texts(css("#chart > text")) == ["Clinic"]
-  for target in ["Boreholes", "Delete…", "Delete", "Boreholes"] { tab.click(target) }
+  delete_hole(tab)
+  tab.click("Boreholes")
   expect tab.texts(role(:menuitemradio)) == ["Example: school borehole"]
 }
 
 test "renaming a hole keeps its marks" {
   tab = open_tab("/")
   mark(tab, "Natural", 48)
-  for target in ["Boreholes", "Rename…"] { tab.click(target) }
-  tab.type("Name", "Clinic")
-  tab.click("Rename")
+  rename_hole(tab, "Clinic")
   tab.reload()
   expect tab.texts("Boreholes") == ["Clinic"] and pins(tab) == [7, 5, 6]
 }
@@ -102,7 +85,7 @@ test "however a hole came to be open, and wherever its name sorts, a reload open
   for name in ["Clinic", "Market"] { drill_hole(tab, name) }
   match each(Arrival.drilled, :picked, :after_deleting, :after_damage) {
     :drilled => {}
-    :picked => for target in ["Boreholes", role(:menuitemradio, "Clinic")] { tab.click(target) }
+    :picked => pick_hole(tab, "Clinic")
     :after_deleting => delete_hole(tab)
     :after_damage => {
       tab.store_file(open_file(tab), "damaged".bytes)
@@ -124,14 +107,15 @@ test "the example stays beside a first hole, and a deleted hole's undo can't ove
   expect not tab.is_disabled("Undo")
   tab.click("Boreholes")
   expect tab.texts(role(:menuitemradio)) == ["Example: school borehole", "Market"]
-  for target in ["Delete…", "Delete"] { tab.click(target) }
+  tab.press("escape")
+  delete_hole(tab)
   expect tab.is_disabled("Undo") and pins(tab) == [6, 5, 7]
 }
 
 test "deleting the last hole brings back the example, as it first was" {
   tab = open_tab("/")
   mark(tab, "Natural", 48)
-  for target in ["Boreholes", "Delete…", "Delete"] { tab.click(target) }
+  delete_hole(tab)
   expect pins(tab) == [6, 5, 7] and tab.is_disabled("Undo")
 }
 
@@ -141,7 +125,7 @@ test "a question about a block goes if another tab deletes its hole" {
   mark(first, "Block", 3)
   expect first.is_visible("Depth block")
   second = open_tab("/")
-  for target in ["Boreholes", "Delete…", "Delete"] { second.click(target) }
+  delete_hole(second)
   expect becomes_true(2s, () => not first.is_visible("Depth block"))
 }
 
@@ -211,10 +195,8 @@ test "a saved hole that breaks the rules is left alone, and isn't shown" {
 
 // Working out this hole's run a centimeter at a time would hang the page, at every visit.
 test "a saved block that's far beyond the core doesn't stop the page from opening" {
-  tab = open_tab("/")
   saved = saved_hole(bottom: 102).replace("[9,102]", "[9000000000000,102]")
-  tab.store_file("boreholes/1", saved.bytes)
-  tab.reload()
+  tab = open_stored(saved)
   expect tab.is_visible("1 saved hole couldn't be read by this page.")
   mark(tab, "Natural", 48)
   expect pins(tab) == [7, 5, 6] and tab.stored_file("boreholes/1")?.text() == saved
@@ -274,9 +256,7 @@ test "the largest hole can be logged down to the greatest depth" {
   tab.click("New hole")
   tab.type(css("[type=number]"), "6")
   tab.click("Drill it")
-  mark(tab, "Block", 3)
-  tab.type("Depth in meters", "0")
-  tab.click("Save")
+  give_depth(tab, 3, "0")
 
   tab.click("Tray 6")
   tab.focus(css("#tray"))

@@ -1,5 +1,5 @@
 import test_tabs { css, open_tab }
-import ./hands { mark, sweep }
+import ./hands { give_depth, mark, sweep }
 
 with test_tabs
 
@@ -33,9 +33,7 @@ test "the example can be finished by following the page's lead" {
 
 test "the check finds each kind of mistake, and leads to it" {
   tab = open_tab("/")
-  mark(tab, "Block", 3)
-  tab.type("Depth in meters", "28")
-  tab.click("Save")
+  give_depth(tab, 3, "28")
   mark(tab, "Natural", 48)
   mark(tab, "Granite", 150)
   mark(tab, "Loss", 420)

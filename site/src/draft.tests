@@ -1,8 +1,6 @@
 // When the log is called a draft, and where the page says so.
-import json
 import test_tabs { BrowserTab, css, open_tab }
-import ./hands { exported, give_depth, mark, sweep }
-import ./logbook { Borehole }
+import ./hands { exported, give_depth, mark, open_saved, sweep }
 import ./rules/core { Block, Break, Core }
 import ./rules/hole { Hole }
 import ./rules/rocks { Rock }
@@ -133,10 +131,7 @@ fn worst_hole() -> Hole {
 
 test "the longest warning is shown whole, on a laptop, on a phone and in print" {
   set_time_limit(120s)
-  tab = open_tab("/")
-  worst = Borehole { name: "Worst", ground: :basin, hole: worst_hole() }
-  tab.store_file("boreholes/1", json.encode(worst).bytes)
-  tab.reload()
+  tab = open_saved(worst_hole(), ground: :basin)
   expect warning(tab)
     == "Draft: 11 misread blocks, 10 skipped blocks, 20 unplaced gaps, 180 unjudged breaks."
   expect is_shown_whole(tab)

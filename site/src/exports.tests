@@ -1,4 +1,5 @@
 import test_tabs { BrowserTab, css, open_tab, role }
+import ./eyes { uncovered }
 import ./hands { exported, give, mark, open_finished }
 
 with test_tabs
@@ -56,7 +57,6 @@ test "the picture stands by itself, and says if it's a draft" {
 }
 
 const well_picture = "The well as a picture (SVG)"
-const uncovered = "Draft: the log doesn't cover the whole core."
 
 test "the Well sheet has the pipe, then the fill, and then the pump" {
   set_time_limit(120s)

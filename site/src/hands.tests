@@ -3,25 +3,34 @@
 // The example hole has its blocks at these positions, and it's logged as far as 39.50 m.
 //   0: 29.00 m, 257: 31.50, 500: 34.00, 757: 36.50, 1064: 39.50, 1271: 41.50, 1468: 43.40
 import json
-import test_tabs { BrowserTab, TestFile, css, open_blank_tab, open_tab }
+import test_tabs { BrowserTab, TestFile, css, open_blank_tab, open_tab, role }
 import ./logbook { Borehole }
 import ./rules/hole { Hole }
+import ./rules/rocks { Ground }
 import ./rules/samples { finished_example }
 
-// Opens the page on a hole that's already saved, which is called Clinic.
-pub fn open_saved(take hole: Hole) -> BrowserTab {
+// Opens the page with this JSON already in the browser, as its one saved hole.
+pub fn open_stored(saved: Str) -> BrowserTab {
   tab = open_tab("/")
-  tab.store_file(
-    "boreholes/1",
-    json.encode(Borehole { name: "Clinic", ground: :basement, hole }).bytes,
-  )
+  tab.store_file("boreholes/1", saved.bytes)
   tab.reload()
   tab
+}
+
+// Opens the page on a hole that's already saved, which is called Clinic.
+pub fn open_saved(take hole: Hole, ground: Ground = :basement) -> BrowserTab {
+  open_stored(json.encode(Borehole { name: "Clinic", ground, hole }))
 }
 
 pub fn open_finished(water_level: Str) -> BrowserTab {
   tab = open_saved(finished_example())
   give(tab, "Water level", water_level)
+  tab
+}
+
+pub fn open_with_pump(depth: Str) -> BrowserTab {
+  tab = open_finished("20")
+  give(tab, "Pump depth", depth)
   tab
 }
 
@@ -68,11 +77,6 @@ pub fn tap(tab: BrowserTab, at: Int) {
   tab.finger_up()
 }
 
-// How many of the open tray's breaks are marked as natural, as stained and as the drill's.
-pub fn pins(tab: BrowserTab) -> List<Int> {
-  ["natural", "stained", "drilling"].map(cause => tab.count(css("#tray .break.{cause}")))
-}
-
 pub fn exported(tab: BrowserTab, item: Str) -> TestFile {
   tab.click("Export")
   tab.click(item)
@@ -85,7 +89,23 @@ pub fn give(tab: BrowserTab, field: Str, typed: Str) {
   tab.press_in(field, "enter")
 }
 
-// What Water level and Screen on hand hold.
-pub fn given(tab: BrowserTab) -> List<Text> {
-  [tab.value("Water level"), tab.value("Screen on hand")]
+pub fn drill_hole(tab: BrowserTab, name: Str) {
+  tab.click("New hole")
+  tab.type("Name", name)
+  tab.type(css("dialog select"), "Volcanic highland")
+  tab.click("Drill it")
+}
+
+pub fn rename_hole(tab: BrowserTab, name: Str) {
+  for target in ["Boreholes", "Rename…"] { tab.click(target) }
+  tab.type("Name", name)
+  tab.click("Rename")
+}
+
+pub fn delete_hole(tab: BrowserTab) {
+  for target in ["Boreholes", "Delete…", "Delete"] { tab.click(target) }
+}
+
+pub fn pick_hole(tab: BrowserTab, name: Str) {
+  for target in ["Boreholes", role(:menuitemradio, name)] { tab.click(target) }
 }

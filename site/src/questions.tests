@@ -1,4 +1,5 @@
 import test_tabs { BrowserTab, css, open_tab, wait }
+import ./eyes { full_order, notes }
 import ./hands { exported, mark, open_finished, open_phone, point, spot, tap }
 import ./rules/hole { Hole }
 import ./rules/samples { small_core }
@@ -184,8 +185,6 @@ fn losses(tab: BrowserTab) -> List<Text> {
   rows.filter(it => it.lower_ascii().contains("lost"))
 }
 
-fn order(tab: BrowserTab) -> Text { tab.texts(css(".well-design .notes p")).join(" ") }
-
 test "a double click on Save changes just that loss, and a click a second later marks another" {
   set_time_limit(120s)
   tab = open_finished("20")
@@ -198,7 +197,7 @@ test "a double click on Save changes just that loss, and a click a second later 
   tab.type("Length in centimeters", "20")
   double_click_save(tab)
   expect losses(tab) == ["31.90,32.10,Core lost", `33.97,34.00,"Lost, not placed"`]
-  expect order(tab) == "Order 6 m of screen and 36 m of plain casing."
+  expect notes(tab) == [full_order]
   tab.click("Undo")
   expect losses(tab) == ["31.90,32.13,Core lost"]
 
@@ -206,5 +205,5 @@ test "a double click on Save changes just that loss, and a click a second later 
   wait(1s)
   mark(tab, "Loss", 400)
   expect losses(tab) == ["31.90,32.10,Core lost", "33.00,33.03,Core lost"]
-  expect order(tab) == "Order 7 m of screen and 35 m of plain casing."
+  expect notes(tab) == ["Order 7 m of screen and 35 m of plain casing."]
 }

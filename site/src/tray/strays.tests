@@ -1,7 +1,8 @@
 // A press marks the core only if it was meant to. Each test tries many that weren't, and then sees
 // that the same press does mark when it is.
 import test_tabs { BrowserTab, css, role, wait }
-import ../hands { hold, open_phone, pins, spot }
+import ../eyes { pins }
+import ../hands { hold, open_phone, spot }
 
 with test_tabs
 

@@ -1,30 +1,16 @@
 // The owner's cases for choosing the pump's depth, and then the depths that aren't safe.
 import json
-import test_tabs { BrowserTab, css, open_tab, role }
-import ../hands { exported, give, give_depth, given, mark, open_finished, pins, sweep }
+import test_tabs { css, open_tab }
+import ../eyes { full_order, given, has_pump_at, no_well, notes, parts, pins, uncovered }
+import ../hands {
+  drill_hole, exported, give, give_depth, mark, open_finished, open_stored, open_with_pump,
+  pick_hole, sweep,
+}
 import ../rules/samples { finished_example }
 
 with test_tabs
 
 const field = "Pump depth"
-const full_order = "Order 6 m of screen and 36 m of plain casing."
-const uncovered = "Draft: the log doesn't cover the whole core."
-
-fn notes(tab: BrowserTab) -> List<Text> { tab.texts(css(".well-design .notes p")) }
-
-fn parts(tab: BrowserTab) -> List<Text> { tab.texts(css(".parts li")) }
-
-// Whether the list and the drawing each have one pump, at this depth.
-fn has_pump_at(tab: BrowserTab, depth: Str) -> Bool {
-  labels = tab.texts(css(".parts li, #well .inner-label")).filter(it => it.starts_with("Pump"))
-  labels == List.filled(2, "Pump {depth} m")
-}
-
-fn open_with_pump(depth: Str) -> BrowserTab {
-  tab = open_finished("20")
-  give(tab, field, depth)
-  tab
-}
 
 test "a pump depth moves the pump on the page, in both files and in print, and nothing else" {
   set_time_limit(120s)
@@ -115,9 +101,9 @@ test "a bad pump depth is refused with a message, and leaves the pump where it w
 test "each hole has its own pump depth" {
   set_time_limit(120s)
   tab = open_with_pump("24")
-  for target in ["New hole", "Drill it"] { tab.click(target) }
+  drill_hole(tab, "Market")
   expect tab.value(field) == ""
-  for target in ["Boreholes", role(:menuitemradio, "Clinic")] { tab.click(target) }
+  pick_hole(tab, "Clinic")
   expect tab.value(field) == "24.00" and has_pump_at(tab, "24.00")
 }
 
@@ -126,13 +112,8 @@ test "a hole that was saved before there were pump depths opens as it was" {
   hole = json.encode(finished_example())
     .replace(`"losses":`, `"water_level":2801,"screen_on_hand":3,"losses":`)
   expect not hole.contains("pump_depth")
-  tab = open_tab("/")
-  tab.store_file(
-    "boreholes/1",
-    `{"name":"Old","ground":"basement","hole":HOLE}`.replace("HOLE", hole).bytes,
-  )
-  tab.reload()
-  expect given(tab) == ["28.01", "3"] and tab.value(field) == "" and has_pump_at(tab, "31.00")
+  tab = open_stored(`{"name":"Old","ground":"basement","hole":HOLE}`.replace("HOLE", hole))
+  expect given(tab) == ["28.01", "3", ""] and has_pump_at(tab, "31.00")
   expect pins(tab) == [6, 5, 7] and tab.is_disabled("All logged")
 }
 
@@ -168,7 +149,7 @@ test "a lower water level moves the pump for only as long as it would run dry" {
   expect has_pump_at(tab, "30.00")
   expect notes(tab) == [unsafe_warning("24.00", "30.00", "24.01 to 30.99"), full_order]
   give(tab, "Water level", "37.01")
-  expect notes(tab) == ["No well: there's nowhere to put a screen.", "Left out: 6 m too shallow."]
+  expect notes(tab) == [no_well, "Left out: 6 m too shallow."]
   tab.reload()
   give(tab, "Water level", "22")
   expect has_pump_at(tab, "24.00") and notes(tab) == [full_order]
@@ -202,7 +183,7 @@ test "Ctrl+Z takes back what's being typed, and then the last change, and emptie
   tab.press("ctrl+z")
   expect tab.value(field) == "" and pins(tab) == drilled
   tab.press("ctrl+z")
-  expect given(tab) == ["20.00", "3"] and pins(tab) == natural
+  expect given(tab) == ["20.00", "3", ""] and pins(tab) == natural
   tab.click("Export")
   expect notes(tab)[0] == "Order 3 m of screen and 39 m of plain casing."
 }

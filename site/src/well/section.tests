@@ -1,14 +1,11 @@
 // The owner's cases, as the section and the zones' cards show them.
 import json
 import test_tabs { BrowserTab, css, open_tab }
-import ../hands { give, give_depth, given, mark, open_finished, pins, sweep }
+import ../eyes { full_order, given, no_level, no_well, notes, parts, pins, uncovered }
+import ../hands { drill_hole, give, give_depth, mark, open_finished, open_stored, sweep }
 import ../rules/samples { finished_example }
 
 with test_tabs
-
-const no_level = "A design needs a water level. Give one above."
-const uncovered = "Draft: the log doesn't cover the whole core."
-const full_order = "Order 6 m of screen and 36 m of plain casing."
 
 const full_well: List<Text> = [
   "Plain casing 0.00–31.00 m", "Screen 31.00–33.00 m", "Plain casing 33.00–36.00 m",
@@ -16,10 +13,6 @@ const full_well: List<Text> = [
   "Sump 41.00–42.00 m", "Cement 0.00–6.00 m", "Backfill 6.00–28.00 m", "Clay 28.00–29.00 m",
   "Gravel 29.00–43.40 m", "Pump 30.00 m",
 ]
-
-fn notes(tab: BrowserTab) -> List<Text> { tab.texts(css(".well-design .notes p")) }
-
-fn parts(tab: BrowserTab) -> List<Text> { tab.texts(css(".parts li")) }
 
 fn cards(tab: BrowserTab) -> List<Text> { tab.texts(css(".zone .screened")) }
 
@@ -53,7 +46,7 @@ test "without a log there's no design, and the section says all that's missing" 
   set_time_limit(120s)
   no_log = "A design needs a log. Mark two depth blocks."
   tab = open_tab("/")
-  for target in ["New hole", "Drill it"] { tab.click(target) }
+  drill_hole(tab, "Market")
   expect notes(tab) == [no_log, no_level]
   give(tab, "Water level", "0")
   give_depth(tab, 3, "20")
@@ -91,7 +84,7 @@ test "a lower water level leaves out the upper screens, and at last the well" {
   expect depths(tab, "Screen") == "40–41"
   expect cards(tab) == ["0 of 9 screened", "5 of 6 screened", "0 of 6 screened"]
   give(tab, "Water level", "37.01")
-  expect notes(tab) == ["No well: there's nowhere to put a screen.", "Left out: 6 m too shallow."]
+  expect notes(tab) == [no_well, "Left out: 6 m too shallow."]
   expect parts(tab).is_empty() and cards(tab)[1] == "0 of 6 screened"
 }
 
@@ -163,7 +156,7 @@ test "a refused entry leaves the design as it was" {
     for typed in entries {
       give(tab, field, typed)
       expect tab.has_text(css(".entries [role=alert]"), "“{typed}” wasn't taken.")
-      expect parts(tab) == designed and given(tab) == ["20.00", "3"]
+      expect parts(tab) == designed and given(tab) == ["20.00", "3", ""]
     }
   }
 
@@ -171,16 +164,11 @@ test "a refused entry leaves the design as it was" {
   expect parts(tab) == full_well and notes(tab) == [full_order]
 }
 
-test "a hole that was saved before there were designs opens with its marks, and both blank" {
+test "a hole that was saved before there were designs opens with its marks, and no entries" {
   set_time_limit(120s)
   hole = json.encode(finished_example())
   expect not hole.contains("water_level") and not hole.contains("screen_on_hand")
-  tab = open_tab("/")
-  tab.store_file(
-    "boreholes/1",
-    `{"name":"Old","ground":"basement","hole":HOLE}`.replace("HOLE", hole).bytes,
-  )
-  tab.reload()
-  expect given(tab) == ["", ""] and notes(tab) == [no_level]
+  tab = open_stored(`{"name":"Old","ground":"basement","hole":HOLE}`.replace("HOLE", hole))
+  expect given(tab) == ["", "", ""] and notes(tab) == [no_level]
   expect pins(tab) == [6, 5, 7] and tab.is_disabled("All logged")
 }

@@ -1,0 +1,31 @@
+// What a person reads on the page, for its tests. The words here are the tests' own, and mustn't be
+// taken from the code.
+import test_tabs { BrowserTab, css }
+
+pub const no_level = "A design needs a water level. Give one above."
+pub const no_well = "No well: there's nowhere to put a screen."
+pub const uncovered = "Draft: the log doesn't cover the whole core."
+
+// The order for the finished example, with a water level of 20 m.
+pub const full_order = "Order 6 m of screen and 36 m of plain casing."
+
+// How many of the open tray's breaks are marked as natural, as stained and as the drill's.
+pub fn pins(tab: BrowserTab) -> List<Int> {
+  ["natural", "stained", "drilling"].map(cause => tab.count(css("#tray .break.{cause}")))
+}
+
+// What the three entries' fields hold.
+pub fn given(tab: BrowserTab) -> List<Text> {
+  ["Water level", "Screen on hand", "Pump depth"].map(field => tab.value(field))
+}
+
+// What Well design says, above the drawing.
+pub fn notes(tab: BrowserTab) -> List<Text> { tab.texts(css(".well-design .notes p")) }
+
+pub fn parts(tab: BrowserTab) -> List<Text> { tab.texts(css(".parts li")) }
+
+// Whether the list and the drawing each have one pump, at this depth.
+pub fn has_pump_at(tab: BrowserTab, depth: Str) -> Bool {
+  labels = tab.texts(css(".parts li, #well .inner-label")).filter(it => it.starts_with("Pump"))
+  labels == List.filled(2, "Pump {depth} m")
+}
