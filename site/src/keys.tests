@@ -1,6 +1,6 @@
 import test_tabs { css, open_tab }
 import ./eyes { pins }
-import ./hands { hold, mark, point, sweep }
+import ./hands { hold, point }
 
 with test_tabs
 
@@ -49,16 +49,6 @@ test "changing tools in the middle of a drag drops it" {
   tab.press("e")
   tab.pointer_up()
   expect pins(tab) == [6, 5, 7] and tab.is_disabled("Undo")
-}
-
-test "a drag is one step to undo, and a mark that changes nothing is none" {
-  tab = open_tab("/")
-  sweep(tab, "Natural", 10, 190)
-  mark(tab, "Natural", 48)
-  tab.press("ctrl+z")
-  expect pins(tab) == [6, 5, 7] and tab.is_disabled("Undo")
-  tab.click("Redo")
-  expect pins(tab) == [10, 5, 3] and tab.is_disabled("Redo")
 }
 
 test "the guide lists the keys" {

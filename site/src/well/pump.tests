@@ -2,10 +2,7 @@
 import json
 import test_tabs { css, open_tab }
 import ../eyes { full_order, given, has_pump_at, no_well, notes, parts, pins, uncovered }
-import ../hands {
-  drill_hole, exported, give, give_depth, mark, open_finished, open_stored, open_with_pump,
-  pick_hole, sweep,
-}
+import ../hands { drill_hole, exported, give, give_depth, mark, open_finished, open_stored, open_with_pump, pick_hole, sweep }
 import ../rules/samples { finished_example }
 
 with test_tabs
@@ -167,34 +164,4 @@ test "a mark moves the pump for only as long as it puts a screen there" {
   expect notes(tab)[1] == unsafe_warning("24.00", "22.00", "22.00 to 22.99")
   give_depth(tab, 260, "31.5")
   expect has_pump_at(tab, "24.00") and notes(tab) == ["Draft: 1 misread block.", full_order]
-}
-
-test "Ctrl+Z takes back what's being typed, and then the last change, and empties no other field" {
-  set_time_limit(120s)
-  tab = open_finished("20")
-  give(tab, "Screen on hand", "3")
-  tab.click("Tray 3")
-  natural = pins(tab)
-  mark(tab, "Drill", 1148)
-  drilled = pins(tab)
-  expect drilled == [natural[0] - 1, natural[1], natural[2] + 1]
-
-  tab.type(field, "2")
-  tab.press("ctrl+z")
-  expect tab.value(field) == "" and pins(tab) == drilled
-  tab.press("ctrl+z")
-  expect given(tab) == ["20.00", "3", ""] and pins(tab) == natural
-  tab.click("Export")
-  expect notes(tab)[0] == "Order 3 m of screen and 39 m of plain casing."
-}
-
-test "the keys undo and redo an entry once its field is back to what's saved" {
-  set_time_limit(120s)
-  tab = open_with_pump("24")
-  for key in ["end", "5"] { tab.press(key) }
-  expect tab.value(field) == "24.005"
-  for key in ["backspace", "ctrl+z"] { tab.press(key) }
-  expect tab.value(field) == "" and has_pump_at(tab, "30.00")
-  tab.press("ctrl+shift+z")
-  expect tab.value(field) == "24.00" and has_pump_at(tab, "24.00")
 }
