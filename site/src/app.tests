@@ -1,31 +1,9 @@
+// The page as a whole, at each size and on paper.
 import test_tabs { css, open_tab, wait }
 import ./eyes { pins }
 import ./hands { spot }
 
 with test_tabs
-
-test "each tray shows the depths that are written on its blocks" {
-  tab = open_tab("/")
-  expect tab.texts(css("#tray .block")) == ["29.00", "31.50"]
-  tab.click("Tray 2")
-  expect tab.texts(css("#tray .block")) == ["34.00", "36.50"]
-}
-
-test "the core shows rust on both sides of each stained fracture, and a rock that starts mid-piece" {
-  tab = open_tab("/")
-  expect tab.count(css("#tray .halo.wide")) == 10
-  expect tab.count(css(`#tray .piece [fill="url(#texture-3)"]`)) == 3
-}
-
-test "each pin stands over its own break" {
-  tab = open_tab("/")
-  tray = tab.bounding_box(css("#tray"))
-  centimeters = tab.bounding_boxes(css("#tray .break.stained")).map(pin => {
-    (((pin.x + pin.width / 2.0 - tray.x) * 1120.0 / tray.width - 60.0) / 10.0).to_fixed(0)
-  })
-
-  expect centimeters == ["10", "32", "40", "49", "57"]
-}
 
 test "the page fits a phone, a tablet and a laptop" {
   tab = open_tab("/")

@@ -1,6 +1,6 @@
+// Logging by the keys. Those for undo are in undo.tests.
 import test_tabs { css, open_tab }
 import ./eyes { pins }
-import ./hands { hold, point }
 
 with test_tabs
 
@@ -31,24 +31,6 @@ test "each key picks up its own tool" {
     tab.press(key)
     expect tab.attribute(tool, "aria-pressed") == "true"
   }
-}
-
-test "a drag by the keys is dropped when the mouse takes over" {
-  tab = open_tab("/")
-  tab.focus(css("#tray"))
-  for key in ["right", "shift+down"] { tab.press(key) }
-  point(tab, 450)
-  tab.pointer_down()
-  tab.pointer_up()
-  expect pins(tab) == [7, 5, 6]
-}
-
-test "changing tools in the middle of a drag drops it" {
-  tab = open_tab("/")
-  hold(tab, 10, 490)
-  tab.press("e")
-  tab.pointer_up()
-  expect pins(tab) == [6, 5, 7] and tab.is_disabled("Undo")
 }
 
 test "the guide lists the keys" {

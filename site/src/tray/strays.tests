@@ -1,8 +1,9 @@
-// A press marks the core only if it was meant to. Each test tries many that weren't, and then sees
-// that the same press does mark when it is.
-import test_tabs { BrowserTab, css, role, wait }
-import ../eyes { pins }
-import ../hands { hold, open_phone, spot }
+// A press counts only if it was meant to: no scroll, pinch or double click marks the core, and no
+// tap answers the question that it opens. Most of these tests try many presses that weren't meant,
+// and then see that the same press does mark when it is.
+import test_tabs { BrowserTab, css, open_tab, role, wait }
+import ../eyes { full_order, notes, pins }
+import ../hands { exported, hold, mark, open_finished, open_phone, point, spot, tap }
 
 with test_tabs
 
@@ -80,6 +81,16 @@ test "a scroll doesn't stretch the mouse's press into a drag, or stop its next c
     tab.pointer_up()
     expect took_effect(tab)
   }
+}
+
+test "a second finger ends a drag, and doesn't take it over" {
+  tab = open_tab("/")
+  ((x, y), (palm_x, palm_y)) = (spot(48), spot(190))
+  tab.finger_down(css("#tray"), x, y)
+  tab.finger_down(css("#tray"), palm_x, palm_y, finger: 2)
+  tab.finger_up(finger: 2)
+  tab.finger_up()
+  expect pins(tab) == [6, 5, 7] and tab.is_disabled("Undo")
 }
 
 // Where another finger, or a palm, is during a touch.
@@ -218,4 +229,80 @@ test "quick presses on a still page all count, from one control to the tray and 
 
   press_tray(tab, 332, by_finger)
   expect pins(tab) == [8, 5, 5]
+}
+
+// The dialog has gone by the second click.
+fn double_click_save(tab: BrowserTab) {
+  tab.hover("Save")
+  for _ in 0..2 {
+    tab.pointer_down()
+    tab.pointer_up()
+    wait(100ms)
+  }
+}
+
+fn losses(tab: BrowserTab) -> List<Text> {
+  rows = exported(tab, "Layers (CSV)").text().lines().map(it => Text(it))
+  rows.filter(it => it.lower_ascii().contains("lost"))
+}
+
+test "a double click on Save changes just that loss, and a click a second later marks another" {
+  set_time_limit(120s)
+  tab = open_finished("20")
+  (width, height) = each((1366, 768), (1280, 720))
+  tab.resize(width, height)
+
+  // With the page at its top, Save is over a break.
+  tab.hover(css("h1"))
+  mark(tab, "Loss", 306)
+  tab.type("Length in centimeters", "20")
+  double_click_save(tab)
+  expect losses(tab) == ["31.90,32.10,Core lost", `33.97,34.00,"Lost, not placed"`]
+  expect notes(tab) == [full_order]
+  tab.click("Undo")
+  expect losses(tab) == ["31.90,32.13,Core lost"]
+
+  tab.click("Redo")
+  wait(1s)
+  mark(tab, "Loss", 400)
+  expect losses(tab) == ["31.90,32.10,Core lost", "33.00,33.03,Core lost"]
+  expect notes(tab) == ["Order 7 m of screen and 35 m of plain casing."]
+}
+
+test "on a phone, a tap on a block doesn't press the button that opens under the finger" {
+  tab = open_phone()
+  for target in ["Block", "Tray 3"] { tab.click(target) }
+  tap(tab, 1274)
+  expect tab.texts(css(".depth-tag")) == ["39.50 m"] and tab.is_visible("Depth block")
+}
+
+// A stray press anywhere but in the field would take the focus from it.
+fn is_waiting_for_an_answer(tab: BrowserTab) -> Bool {
+  tab.count(css("dialog input:focus")) == 1 and tab.count(css("[aria-label=Undo]:disabled")) == 1
+}
+
+test "wherever a tap opens a question, the question is left waiting for its answer" {
+  set_time_limit(120s)
+  tab = open_phone()
+  for (tool, at) in [("Block", 3), ("Block", 260), ("Loss", 306)] {
+    tab.click(tool)
+    for height in [560, 680, 800] {
+      tab.resize(390, height)
+
+      // It may take a scroll to reach the place, and that has to be over before the tap.
+      point(tab, at)
+      wait(1s)
+      tap(tab, at)
+      expect is_waiting_for_an_answer(tab)
+      tab.press("escape")
+    }
+  }
+
+  // The finger can also land on something that its own touch takes away, as it does this outline.
+  for target in ["Enlarge the tray", css(".zone:first-child")] { tab.click(target) }
+  wait(1s)
+  (x, y) = spot(311)
+  tab.finger_down(css("#tray"), x, y - 31.0)
+  tab.finger_up()
+  expect is_waiting_for_an_answer(tab)
 }

@@ -16,6 +16,24 @@ fn drawn_at(tab: BrowserTab, selector: Str, across: F64 = 0.5) -> List<Int> {
   })
 }
 
+test "each tray shows the depths that are written on its blocks" {
+  tab = open_tab("/")
+  expect tab.texts(css("#tray .block")) == ["29.00", "31.50"]
+  tab.click("Tray 2")
+  expect tab.texts(css("#tray .block")) == ["34.00", "36.50"]
+}
+
+test "each row has the depths at which it begins and ends" {
+  expect open_tab("/").texts(css(".row-depth")).join(" ")
+    == "29.00 29.93 29.93 30.93 30.93 31.86 31.86 33.03 33.03 34.00"
+}
+
+test "the core shows rust on both sides of each stained fracture, and a rock that starts mid-piece" {
+  tab = open_tab("/")
+  expect tab.count(css("#tray .halo.wide")) == 10
+  expect tab.count(css(`#tray .piece [fill="url(#texture-3)"]`)) == 3
+}
+
 test "the evidence for a break's cause is drawn at that break, on both of its sides" {
   tab = open_tab("/")
   expect drawn_at(tab, ".halo.wide") == [304, 310, 332, 332, 340, 340, 349, 349, 357, 357]
@@ -35,6 +53,16 @@ test "a rock that starts mid-piece starts where its name does" {
   expect quartzite == [428, 450, 469]
   expect drawn_at(tab, `.ribbon [fill="#f6e9a6"]`, across: 0.0) == [429]
   expect drawn_at(tab, `.ribbon [fill="#f6e9a6"]`, across: 1.0) == [497]
+}
+
+test "each pin stands over its own break" {
+  tab = open_tab("/")
+  tray = tab.bounding_box(css("#tray"))
+  centimeters = tab.bounding_boxes(css("#tray .break.stained")).map(pin => {
+    (((pin.x + pin.width / 2.0 - tray.x) * 1120.0 / tray.width - 60.0) / 10.0).to_fixed(0)
+  })
+
+  expect centimeters == ["10", "32", "40", "49", "57"]
 }
 
 test "a pin is in its break's row, and shows what was marked there even if that's wrong" {

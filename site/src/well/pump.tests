@@ -2,7 +2,10 @@
 import json
 import test_tabs { css, open_tab }
 import ../eyes { full_order, given, has_pump_at, no_well, notes, parts, pins, uncovered }
-import ../hands { drill_hole, exported, give, give_depth, mark, open_finished, open_stored, open_with_pump, pick_hole, sweep }
+import ../hands {
+  drill_hole, exported, give, give_depth, mark, open_finished, open_stored, open_with_pump,
+  pick_hole, sweep,
+}
 import ../rules/samples { finished_example }
 
 with test_tabs
