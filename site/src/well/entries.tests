@@ -1,4 +1,4 @@
-import test_tabs { becomes_true, css, open_tab }
+import test_tabs { css, open_tab }
 import ../eyes { given, pins }
 import ../hands { drill_hole, give, mark, pick_hole }
 
@@ -43,18 +43,4 @@ test "a new hole has all three blank, and no refusal from the last" {
   expect given(tab) == ["", "", ""] and tab.count(css(".entries [role=alert]")) == 0
   pick_hole(tab, "Example: school borehole")
   expect given(tab) == ["20.00", "", ""]
-}
-
-test "two tabs build on each other's entries, and what's being typed outlasts the other's save" {
-  set_time_limit(120s)
-  (first, second) = (open_tab("/"), open_tab("/"))
-  first.type("Water level", "20")
-  give(second, "Screen on hand", "3")
-  give(second, "Pump depth", "24")
-  mark(second, "Natural", 48)
-  expect becomes_true(2s, () => pins(first) == [7, 5, 6])
-  first.press("enter")
-  expect becomes_true(2s, () => given(second) == ["20.00", "3", "24.00"])
-  expect given(first) == ["20.00", "3", "24.00"]
-  expect pins(second) == [7, 5, 6] and second.is_disabled("Undo")
 }

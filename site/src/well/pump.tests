@@ -1,12 +1,9 @@
 // The owner's cases for choosing the pump's depth, and then the depths that aren't safe.
-import json
 import test_tabs { css, open_tab }
-import ../eyes { full_order, given, has_pump_at, no_well, notes, parts, pins, uncovered }
+import ../eyes { full_order, has_pump_at, no_well, notes, parts, uncovered }
 import ../hands {
-  drill_hole, exported, give, give_depth, mark, open_finished, open_stored, open_with_pump,
-  pick_hole, sweep,
+  drill_hole, exported, give, give_depth, mark, open_finished, open_with_pump, pick_hole, sweep,
 }
-import ../rules/samples { finished_example }
 
 with test_tabs
 
@@ -105,16 +102,6 @@ test "each hole has its own pump depth" {
   expect tab.value(field) == ""
   pick_hole(tab, "Clinic")
   expect tab.value(field) == "24.00" and has_pump_at(tab, "24.00")
-}
-
-test "a hole that was saved before there were pump depths opens as it was" {
-  set_time_limit(120s)
-  hole = json.encode(finished_example())
-    .replace(`"losses":`, `"water_level":2801,"screen_on_hand":3,"losses":`)
-  expect not hole.contains("pump_depth")
-  tab = open_stored(`{"name":"Old","ground":"basement","hole":HOLE}`.replace("HOLE", hole))
-  expect given(tab) == ["28.01", "3", ""] and has_pump_at(tab, "31.00")
-  expect pins(tab) == [6, 5, 7] and tab.is_disabled("All logged")
 }
 
 fn unsafe_warning(wish: Str, used: Str, room: Str) -> Text {

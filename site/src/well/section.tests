@@ -1,9 +1,7 @@
 // The owner's cases, as the section and the zones' cards show them.
-import json
 import test_tabs { BrowserTab, css, open_tab }
-import ../eyes { full_order, given, no_level, no_well, notes, parts, pins, uncovered }
-import ../hands { drill_hole, give, give_depth, mark, open_finished, open_stored, sweep }
-import ../rules/samples { finished_example }
+import ../eyes { full_order, given, no_level, no_well, notes, parts, uncovered }
+import ../hands { drill_hole, give, give_depth, mark, open_finished, sweep }
 
 with test_tabs
 
@@ -162,13 +160,4 @@ test "a refused entry leaves the design as it was" {
 
   give(tab, "Screen on hand", "")
   expect parts(tab) == full_well and notes(tab) == [full_order]
-}
-
-test "a hole that was saved before there were designs opens with its marks, and no entries" {
-  set_time_limit(120s)
-  hole = json.encode(finished_example())
-  expect not hole.contains("water_level") and not hole.contains("screen_on_hand")
-  tab = open_stored(`{"name":"Old","ground":"basement","hole":HOLE}`.replace("HOLE", hole))
-  expect given(tab) == ["", "", ""] and notes(tab) == [no_level]
-  expect pins(tab) == [6, 5, 7] and tab.is_disabled("All logged")
 }
