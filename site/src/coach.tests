@@ -1,3 +1,4 @@
+// Next to log, and Check my marks.
 import test_tabs { css, open_tab }
 import ./hands { give_depth, mark, sweep }
 

@@ -1,6 +1,7 @@
-// When the log is called a draft, and where the page says so.
+// When the log or the design is called a draft, and how the page and the files say so.
 import test_tabs { BrowserTab, css, open_tab }
-import ./hands { exported, give_depth, mark, open_saved, sweep }
+import ./eyes { uncovered }
+import ./hands { exported, give, give_depth, mark, open_finished, open_saved, sweep, well_picture }
 import ./rules/core { Block, Break, Core }
 import ./rules/hole { Hole }
 import ./rules/rocks { Rock }
@@ -140,4 +141,33 @@ test "the longest warning is shown whole, on a laptop, on a phone and in print" 
   tab.resize(800, 1100)
   tab.set_printing(true)
   expect is_shown_whole(tab)
+}
+
+test "a sheet is a draft while one of its runs has an unjudged break" {
+  tab = open_tab("/")
+  expect exported(tab, "Zones (CSV)").name.ends_with("school borehole zones.csv")
+  mark(tab, "Erase", 450)
+  expect exported(tab, "Zones (CSV)").name.ends_with("school borehole draft zones.csv")
+}
+
+test "a draft log makes drafts of the well's files too" {
+  set_time_limit(120s)
+  tab = open_finished("20")
+  mark(tab, "Erase", 48)
+  expect exported(tab, "Well (CSV)").name == "Clinic draft well.csv"
+  picture = exported(tab, well_picture)
+  expect picture.name == "Clinic draft well.svg"
+    and picture.text().contains("Draft: 1 unjudged break.")
+}
+
+test "a log that stops short makes drafts of the well's files, and of no others" {
+  set_time_limit(120s)
+  tab = open_tab("/")
+  give(tab, "Water level", "20")
+  expect exported(tab, "Well (CSV)").name.ends_with("school borehole draft well.csv")
+  expect exported(tab, "Zones (CSV)").name.ends_with("school borehole zones.csv")
+  expect exported(tab, "The log as a picture (SVG)").name.ends_with("school borehole log.svg")
+  picture = exported(tab, well_picture)
+  expect picture.name.ends_with("school borehole draft well.svg")
+    and picture.text().contains(uncovered)
 }

@@ -1,6 +1,7 @@
+// What's in the sheets, the pictures and the report. The names of drafts are in draft.tests.
 import test_tabs { BrowserTab, css, open_tab, role }
 import ./eyes { uncovered }
-import ./hands { exported, give, mark, open_finished }
+import ./hands { exported, give, mark, open_finished, well_picture }
 
 with test_tabs
 
@@ -39,13 +40,6 @@ test "the sheets leave out no run, layer or fracture" {
   expect fractures.size == 21 and fractures[20] == "38.64,no"
 }
 
-test "a sheet is a draft while one of its runs has an unjudged break" {
-  tab = open_tab("/")
-  expect exported(tab, "Zones (CSV)").name.ends_with("school borehole zones.csv")
-  mark(tab, "Erase", 450)
-  expect exported(tab, "Zones (CSV)").name.ends_with("school borehole draft zones.csv")
-}
-
 test "the picture stands by itself, and says if it's a draft" {
   tab = open_tab("/")
   mark(tab, "Erase", 48)
@@ -55,8 +49,6 @@ test "the picture stands by itself, and says if it's a draft" {
     expect picture.text().contains(part)
   }
 }
-
-const well_picture = "The well as a picture (SVG)"
 
 test "the Well sheet has the pipe, then the fill, and then the pump" {
   set_time_limit(120s)
@@ -84,28 +76,6 @@ test "the Well sheet has the pipe, then the fill, and then the pump" {
   for part in [`xmlns=`, `id="material-1"`, "39.00–41.00 m"] {
     expect picture.text().contains(part)
   }
-}
-
-test "a log that stops short makes drafts of the well's files, and of no others" {
-  set_time_limit(120s)
-  tab = open_tab("/")
-  give(tab, "Water level", "20")
-  expect exported(tab, "Well (CSV)").name.ends_with("school borehole draft well.csv")
-  expect exported(tab, "Zones (CSV)").name.ends_with("school borehole zones.csv")
-  expect exported(tab, "The log as a picture (SVG)").name.ends_with("school borehole log.svg")
-  picture = exported(tab, well_picture)
-  expect picture.name.ends_with("school borehole draft well.svg")
-    and picture.text().contains(uncovered)
-}
-
-test "a draft log makes drafts of the well's files too" {
-  set_time_limit(120s)
-  tab = open_finished("20")
-  mark(tab, "Erase", 48)
-  expect exported(tab, "Well (CSV)").name == "Clinic draft well.csv"
-  picture = exported(tab, well_picture)
-  expect picture.name == "Clinic draft well.svg"
-    and picture.text().contains("Draft: 1 unjudged break.")
 }
 
 fn well_exports(tab: BrowserTab) -> List<Text> {

@@ -9,6 +9,14 @@ pub const uncovered = "Draft: the log doesn't cover the whole core."
 // The order for the finished example, with a water level of 20 m.
 pub const full_order = "Order 6 m of screen and 36 m of plain casing."
 
+// The parts of that well.
+pub const full_well: List<Text> = [
+  "Plain casing 0.00–31.00 m", "Screen 31.00–33.00 m", "Plain casing 33.00–36.00 m",
+  "Screen 36.00–38.00 m", "Plain casing 38.00–39.00 m", "Screen 39.00–41.00 m",
+  "Sump 41.00–42.00 m", "Cement 0.00–6.00 m", "Backfill 6.00–28.00 m", "Clay 28.00–29.00 m",
+  "Gravel 29.00–43.40 m", "Pump 30.00 m",
+]
+
 // How many of the open tray's breaks are marked as natural, as stained and as the drill's.
 pub fn pins(tab: BrowserTab) -> List<Int> {
   ["natural", "stained", "drilling"].map(cause => tab.count(css("#tray .break.{cause}")))

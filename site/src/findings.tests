@@ -1,3 +1,4 @@
+// The table of runs, and the zones' cards.
 import test_tabs { BrowserTab, css, open_tab }
 import ./hands { mark, sweep }
 

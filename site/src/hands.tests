@@ -77,6 +77,8 @@ pub fn tap(tab: BrowserTab, at: Int) {
   tab.finger_up()
 }
 
+pub const well_picture = "The well as a picture (SVG)"
+
 pub fn exported(tab: BrowserTab, item: Str) -> TestFile {
   tab.click("Export")
   tab.click(item)

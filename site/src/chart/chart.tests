@@ -1,3 +1,4 @@
+// What the log's chart draws, and at what depths.
 import test_tabs { BrowserTab, css, open_tab }
 import ../hands { mark, point, sweep }
 

@@ -1,3 +1,4 @@
+// What the well's picture draws, and at what depths.
 import test_tabs { BrowserTab, css }
 import ../hands { give, open_finished, open_saved }
 import ../rules/lengths { Depth }

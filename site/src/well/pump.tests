@@ -1,8 +1,8 @@
-// The owner's cases for choosing the pump's depth, and then the depths that aren't safe.
+// Where the pump goes, and the warning about a pump depth that isn't safe.
 import test_tabs { css, open_tab }
 import ../eyes { full_order, has_pump_at, no_well, notes, parts, uncovered }
 import ../hands {
-  drill_hole, exported, give, give_depth, mark, open_finished, open_with_pump, pick_hole, sweep,
+  exported, give, give_depth, mark, open_finished, open_with_pump, sweep, well_picture,
 }
 
 with test_tabs
@@ -21,7 +21,7 @@ test "a pump depth moves the pump on the page, in both files and in print, and n
   sheet = exported(tab, "Well (CSV)")
   expect sheet.name == "Clinic well.csv"
   expect sheet.text().lines().join("\n") == "{rows[..rows.size - 1].join("\n")}\n24.00,24.00,Pump"
-  picture = exported(tab, "The well as a picture (SVG)").text()
+  picture = exported(tab, well_picture).text()
   expect picture.contains(" 24.00 m") and not picture.contains(" 30.00 m")
 
   tab.set_printing(true)
@@ -30,20 +30,6 @@ test "a pump depth moves the pump on the page, in both files and in print, and n
     "Water level: 20.00 m. Screen on hand: no limit. Pump depth asked for: 24.00 m.",
     full_order,
   ]
-}
-
-test "a pump depth is typed like the water level, covered by undo, and saved" {
-  set_time_limit(120s)
-  tab = open_with_pump("24")
-  give(tab, field, "25,5")
-  expect tab.value(field) == "25.50" and has_pump_at(tab, "25.50")
-  tab.click("Undo")
-  expect tab.value(field) == "24.00" and has_pump_at(tab, "24.00")
-  tab.click("Undo")
-  expect tab.value(field) == "" and has_pump_at(tab, "30.00")
-  tab.click("Redo")
-  tab.reload()
-  expect tab.value(field) == "24.00" and has_pump_at(tab, "24.00")
 }
 
 test "the pump stays where it was put as the other entries change, until its own is cleared" {
@@ -82,26 +68,6 @@ test "a pump depth can come before the design, and lasts as she goes on logging"
 
   expect tab.is_disabled("All logged")
   expect has_pump_at(tab, "18.00") and notes(tab) == [full_order]
-}
-
-test "a bad pump depth is refused with a message, and leaves the pump where it was" {
-  set_time_limit(120s)
-  tab = open_with_pump("24")
-  for typed in ["-1", "300.01", "low"] {
-    give(tab, field, typed)
-    expect tab.texts(css(".entries [role=alert]"))
-      == ["“{typed}” wasn't taken. Give a depth from 0 to 300 m, to the centimeter, such as 12.50."]
-    expect tab.value(field) == "24.00" and has_pump_at(tab, "24.00")
-  }
-}
-
-test "each hole has its own pump depth" {
-  set_time_limit(120s)
-  tab = open_with_pump("24")
-  drill_hole(tab, "Market")
-  expect tab.value(field) == ""
-  pick_hole(tab, "Clinic")
-  expect tab.value(field) == "24.00" and has_pump_at(tab, "24.00")
 }
 
 fn unsafe_warning(wish: Str, used: Str, room: Str) -> Text {

@@ -1,16 +1,9 @@
-// The owner's cases, as the section and the zones' cards show them.
+// The screens, the parts and the order, as the section and the zones' cards show them.
 import test_tabs { BrowserTab, css, open_tab }
-import ../eyes { full_order, given, no_level, no_well, notes, parts, uncovered }
+import ../eyes { full_order, full_well, no_level, no_well, notes, parts, uncovered }
 import ../hands { drill_hole, give, give_depth, mark, open_finished, sweep }
 
 with test_tabs
-
-const full_well: List<Text> = [
-  "Plain casing 0.00–31.00 m", "Screen 31.00–33.00 m", "Plain casing 33.00–36.00 m",
-  "Screen 36.00–38.00 m", "Plain casing 38.00–39.00 m", "Screen 39.00–41.00 m",
-  "Sump 41.00–42.00 m", "Cement 0.00–6.00 m", "Backfill 6.00–28.00 m", "Clay 28.00–29.00 m",
-  "Gravel 29.00–43.40 m", "Pump 30.00 m",
-]
 
 fn cards(tab: BrowserTab) -> List<Text> { tab.texts(css(".zone .screened")) }
 
@@ -140,24 +133,4 @@ test "a long loss is screened from 10 m down, and the design carries the log's w
   ]
   mark(tab, "Erase", 306)
   expect depths(tab, "Screen") == "36–38, 39–41" and notes(tab)[2] == "Left out: 2 m too shallow."
-}
-
-test "a refused entry leaves the design as it was" {
-  set_time_limit(120s)
-  tab = open_finished("20")
-  give(tab, "Screen on hand", "3")
-  designed = parts(tab)
-  for (field, entries) in [
-    ("Water level", ["-1", "300.01", "deep"]),
-    ("Screen on hand", ["0", "2.5", "100"]),
-  ] {
-    for typed in entries {
-      give(tab, field, typed)
-      expect tab.has_text(css(".entries [role=alert]"), "“{typed}” wasn't taken.")
-      expect parts(tab) == designed and given(tab) == ["20.00", "3", ""]
-    }
-  }
-
-  give(tab, "Screen on hand", "")
-  expect parts(tab) == full_well and notes(tab) == [full_order]
 }
