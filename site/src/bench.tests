@@ -39,3 +39,26 @@ test "a rock's name runs on from row to row, in place of those that were there" 
   expect tab.texts(css(".ribbon text"))[..5]
     == ["Gneiss", "Quartzite", "Quartzite", "Quartzite", "Dolerite"]
 }
+
+test "a click with nothing to mark says why, and changes nothing" {
+  set_time_limit(120s)
+  tab = open_tab("/")
+  clicks: List<(Text, Int, Text)> = [
+    (
+      "Natural",
+      7,
+      "The drill snapped the core here between runs, so it never counts as a fracture.",
+    ),
+    ("Natural", 20, "There's no break there. Click where two pieces meet."),
+    ("Loss", 20, "Core can only be missing between two pieces. Click a gap or a break."),
+    ("Granite", 3, "There's no rock there."),
+    ("Erase", 499, "There's no mark there."),
+  ]
+  for (tool, at, message) in clicks {
+    mark(tab, tool, at)
+    expect tab.is_visible(message) and tab.is_disabled("Undo")
+  }
+
+  tab.click("Check my marks")
+  expect tab.is_visible("Every mark so far agrees with the core, and there's more to log.")
+}

@@ -1,6 +1,6 @@
 // Next to log, and Check my marks.
-import test_tabs { css, open_tab }
-import ./hands { give_depth, mark, sweep }
+import test_tabs { BrowserTab, css, open_tab }
+import ./hands { give_depth, mark, open_finished, sweep }
 
 with test_tabs
 
@@ -30,6 +30,34 @@ test "the example can be finished by following the page's lead" {
   expect tab.texts(css(".zone strong")) == ["32.13–32.66 m", "39.98–40.27 m", "36.81–37.16 m"]
   tab.click("Check my marks")
   expect tab.is_visible("The whole hole is logged, and every mark agrees with the core.")
+}
+
+// Presses Next to log, and gives the place in the lens and the tool that's then in hand.
+fn next_to_log(tab: BrowserTab) -> List<Text> {
+  tab.click("Next to log")
+  tools = ["Block", "Granite", "Gneiss", "Dolerite", "Natural", "Stained", "Drill", "Loss", "Erase"]
+  in_hand = tools.filter(tool => tab.attribute(tool, "aria-pressed") == "true")
+  tab.texts(css(".reading small")) + in_hand.map(tool => Text(tool))
+}
+
+test "Next to log takes rock, then breaks, then gaps, and keeps a tool of the right kind" {
+  set_time_limit(120s)
+  tab = open_finished("20")
+  for at in [20, 48, 306] { mark(tab, "Erase", at) }
+  tab.click("Tray 3")
+  expect next_to_log(tab) == ["Tray 1, row 1, 27 cm · Run 1", "Granite"]
+  tab.click("Dolerite")
+  expect next_to_log(tab) == ["Tray 1, row 1, 27 cm · Run 1", "Dolerite"]
+
+  mark(tab, "Gneiss", 27)
+  expect next_to_log(tab) == ["Tray 1, row 1, 48 cm · Run 1", "Natural"]
+  tab.click("Drill")
+  expect next_to_log(tab) == ["Tray 1, row 1, 48 cm · Run 1", "Drill"]
+
+  mark(tab, "Drill", 48)
+  expect next_to_log(tab) == ["Tray 1, row 4, 7 cm · Run 2", "Loss"]
+  mark(tab, "Loss", 307)
+  expect tab.is_disabled("All logged")
 }
 
 test "the check finds each kind of mistake, and leads to it" {

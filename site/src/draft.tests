@@ -1,6 +1,6 @@
 // When the log or the design is called a draft, and how the page and the files say so.
 import test_tabs { BrowserTab, css, open_tab }
-import ./eyes { uncovered }
+import ./eyes { notes, uncovered }
 import ./hands { exported, give, give_depth, mark, open_finished, open_saved, sweep, well_picture }
 import ./rules/core { Block, Break, Core }
 import ./rules/hole { Hole }
@@ -104,6 +104,17 @@ test "the warning counts each kind in order, on the page, in the picture and in 
   expect exported(tab, "The log as a picture (SVG)").text().contains(">{all_four}<")
   tab.set_printing(true)
   expect warning(tab) == all_four and is_shown_whole(tab)
+}
+
+test "the design carries the log's warning, and its picture has two counts to a line" {
+  set_time_limit(120s)
+  tab = open_finished("20")
+  give_depth(tab, 3, "28")
+  for at in [260, 306] { mark(tab, "Erase", at) }
+  words = "Draft: 1 misread block, 1 skipped block, 1 unplaced gap."
+  expect warning(tab) == words and notes(tab)[0] == words
+  expect tab.texts(css("#well .warning-line"))
+    == ["Draft: 1 misread block, 1 skipped block,", "1 unplaced gap."]
 }
 
 // It has more blocks, gaps and breaks than six trays ever do, and every second block is misread.

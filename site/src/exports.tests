@@ -1,6 +1,6 @@
 // What's in the sheets, the pictures and the report. The names of drafts are in draft.tests.
 import test_tabs { BrowserTab, css, open_tab, role }
-import ./eyes { uncovered }
+import ./eyes { no_well, uncovered }
 import ./hands { exported, give, mark, open_finished, well_picture }
 
 with test_tabs
@@ -115,4 +115,13 @@ test "a printout has any design, with both of its warnings and without its field
   ]
   expect tab.texts(css("#well .warning-line")) == ["Draft: 1 unjudged break.", uncovered]
   expect tab.texts(css(".parts li")).size == 10 and not tab.is_visible(css(".entries"))
+}
+
+test "with no well, a printout says so and what was left out, and has no drawing or parts" {
+  set_time_limit(120s)
+  tab = open_finished("37.01")
+  tab.set_printing(true)
+  expect tab.texts(css(".well-design p"))
+    == ["Water level: 37.01 m. Screen on hand: no limit.", no_well, "Left out: 6 m too shallow."]
+  expect tab.count(css("#well, .parts")) == 0
 }

@@ -22,6 +22,11 @@ pub fn pins(tab: BrowserTab) -> List<Int> {
   ["natural", "stained", "drilling"].map(cause => tab.count(css("#tray .break.{cause}")))
 }
 
+// How many fractures the top of the chart says that there are, as in "27 fractures".
+pub fn fracture_count(tab: BrowserTab) -> Text {
+  tab.texts(css(".summary"))[0].split_text(" · ").list().reversed()[0]
+}
+
 // What the three entries' fields hold.
 pub fn given(tab: BrowserTab) -> List<Text> {
   ["Water level", "Screen on hand", "Pump depth"].map(field => tab.value(field))

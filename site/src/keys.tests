@@ -1,6 +1,7 @@
 // Logging by the keys. Those for undo are in undo.tests.
 import test_tabs { css, open_tab }
-import ./eyes { pins }
+import ./eyes { fracture_count, pins }
+import ./hands { open_finished }
 
 with test_tabs
 
@@ -11,6 +12,21 @@ test "the arrows go from break to break and on into the next tray, and Enter mar
   expect pins(tab) == [6, 6, 6]
   for key in ["b", "right", "right", "enter"] { tab.press(key) }
   expect tab.value("Depth in meters") == "34.00"
+}
+
+test "Down and Up go a row at a time, but not above the first, and Space marks" {
+  set_time_limit(120s)
+  tab = open_finished("20")
+  tab.reload()
+  expect fracture_count(tab) == "27 fractures"
+  tab.focus(css("#tray"))
+  for key in ["s", "right", "right", "down", "up"] { tab.press(key) }
+  expect tab.is_visible("Tray 1, row 1, 48 cm · Run 1")
+  tab.press("up")
+  expect tab.is_visible("Tray 1, row 1, 48 cm · Run 1")
+  tab.press("space")
+  expect tab.is_visible("29.41 m · Gneiss · Stained fracture")
+  expect fracture_count(tab) == "28 fractures"
 }
 
 test "Shift and the arrows drag, and a key changes the tool" {

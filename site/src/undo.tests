@@ -1,9 +1,9 @@
 // Undo and redo, by the buttons and by the keys, of marks and of entries. What ends undo is tested
 // with the change of hole in boreholes.tests, and with two tabs in saving.tests.
 import random
-import test_tabs { open_tab }
-import ./eyes { given, has_pump_at, notes, pins }
-import ./hands { give, mark, open_finished, open_with_pump, sweep }
+import test_tabs { css, open_tab }
+import ./eyes { fracture_count, given, has_pump_at, notes, pins }
+import ./hands { give, mark, open_finished, open_with_pump, point, sweep }
 
 with test_tabs
 
@@ -15,6 +15,24 @@ test "a drag is one step to undo, and a mark that changes nothing is none" {
   expect pins(tab) == [6, 5, 7] and tab.is_disabled("Undo")
   tab.click("Redo")
   expect pins(tab) == [10, 5, 3] and tab.is_disabled("Redo")
+}
+
+test "undo goes back 200 changes, and no further" {
+  set_time_limit(300s)
+  tab = open_finished("20")
+  tab.reload()
+  tab.focus(css("#tray"))
+  point(tab, 48)
+  for turn in 0..201 {
+    tab.press(if turn % 2 == 0 { "n" } else { "s" })
+    tab.press("enter")
+  }
+
+  for _ in 0..199 { tab.press("ctrl+z") }
+  expect tab.is_enabled("Undo") and pins(tab) == [6, 6, 6]
+  tab.press("ctrl+z")
+  expect tab.is_disabled("Undo") and pins(tab) == [7, 5, 6]
+  expect fracture_count(tab) == "28 fractures"
 }
 
 test "each entry is one step of undo, among the marks" {

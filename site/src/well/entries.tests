@@ -34,6 +34,15 @@ test "a pump depth is typed like the water level, covered by undo, and saved" {
   expect tab.value("Pump depth") == "24.00" and has_pump_at(tab, "24.00")
 }
 
+test "what's typed but not yet taken changes no design, and isn't saved" {
+  set_time_limit(120s)
+  tab = open_finished("20")
+  tab.type("Water level", "29.5")
+  expect given(tab) == ["29.5", "", ""] and notes(tab) == [full_order]
+  tab.reload()
+  expect given(tab) == ["20.00", "", ""]
+}
+
 test "a bad entry is refused with a message, which goes once the field changes" {
   tab = open_tab("/")
   give(tab, "Water level", "0")

@@ -1,7 +1,7 @@
 // The screens, the parts and the order, as the section and the zones' cards show them.
 import test_tabs { BrowserTab, css, open_tab }
 import ../eyes { full_order, full_well, no_level, no_well, notes, parts, uncovered }
-import ../hands { drill_hole, give, give_depth, mark, open_finished, sweep }
+import ../hands { drill_hole, exported, give, give_depth, mark, open_finished, sweep }
 
 with test_tabs
 
@@ -133,4 +133,19 @@ test "a long loss is screened from 10 m down, and the design carries the log's w
   ]
   mark(tab, "Erase", 306)
   expect depths(tab, "Screen") == "36–38, 39–41" and notes(tab)[2] == "Left out: 2 m too shallow."
+}
+
+test "a screen can end at 300 m, and she's then told to drill on for the sump" {
+  set_time_limit(120s)
+  tab = open_finished("20")
+  tab.click("Tray 3")
+  give_depth(tab, 1470, "300")
+  mark(tab, "Loss", 1450)
+  expect exported(tab, "Layers (CSV)").text().lines().has("43.22,299.82,Core lost")
+  expect depths(tab, "Screen") == "31–33, 36–38, 39–41, 43–300" and depths(tab, "Sump") == "300–301"
+  expect notes(tab) == [
+    "Draft: 1 misread block.",
+    "Order 263 m of screen and 38 m of plain casing.",
+    "Drill on to 301.00 m.",
+  ]
 }
