@@ -2,7 +2,7 @@
 // such as a scroll or a pinch, are in strays.tests.
 import test_tabs { css, open_tab }
 import ../eyes { pins }
-import ../hands { hold, point, spot }
+import ../hands { hold, point, spot, tap }
 
 with test_tabs
 
@@ -70,4 +70,36 @@ test "a drag by the keys is dropped when the mouse takes over" {
   tab.pointer_down()
   tab.pointer_up()
   expect pins(tab) == [7, 5, 6]
+}
+
+test "a drag by the keys is dropped when the mouse only moves, or the focus leaves the tray" {
+  tab = open_tab("/")
+  tab.focus(css("#tray"))
+  for key in ["right", "shift+down", "shift+down"] { tab.press(key) }
+  expect tab.count(css(".aim")) == 4
+  by_mouse = each(true, false)
+  if by_mouse { point(tab, 146) } else { tab.focus("Guide") }
+
+  // What's left is the break under the pointer. The keys stopped where there's none.
+  expect tab.count(css(".aim")) == Int(by_mouse)
+}
+
+test "a palm neither stretches nor ends the mouse's drag" {
+  tab = open_tab("/")
+  hold(tab, 10, 60)
+  tap(tab, 490)
+  expect tab.count(css(".aim")) == 1 and tab.is_disabled("Undo")
+  point(tab, 95)
+  tab.pointer_up()
+  expect pins(tab) == [8, 5, 5]
+}
+
+test "a press whose drag was dropped begins no other, however far it then moves" {
+  tab = open_tab("/")
+  hold(tab, 10, 60)
+  tab.press("escape")
+  for at in [92, 146] { point(tab, at) }
+  expect tab.count(css(".aim")) == 1
+  tab.pointer_up()
+  expect tab.is_disabled("Undo")
 }
