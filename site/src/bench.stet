@@ -1,16 +1,16 @@
-// What the technician has in front of her: a tray, a tool, and perhaps a drag that's under way.
+// What the technician has in front of her: a tray, a tool, and a place to use it on.
 import widgets/toasts
 import ./logbook
 import ./rules/core { tray_of, tray_span }
 import ./rules/lengths { Span }
-import ./rules/tools { Sweep, Target, Tool, apply, break_near, target_of }
+import ./rules/tools { Target, Tool, apply, break_near, target_of }
+import ./tray/drag
 
 pub var tray = 0
 pub var tool: Tool = :cause(:natural)
 
-// The position that's being pointed at, and the one at which the drag began.
+// The position that's being pointed at.
 pub var pointer: Size? = none
-var anchor: Size? = none
 
 // A place that the page is drawing attention to.
 pub var spotlight: Span? = none
@@ -20,10 +20,8 @@ pub type Question = depth(Size) | length(Size)
 
 pub var question: Question? = none
 
-pub live is_dragging = @anchor is not none
-
-pub live target = if @pointer is some(end) {
-  target_of(logbook.hole, @tool, Sweep { start: @anchor else end, end })
+pub live target = if drag.sweep is some(sweep) {
+  target_of(logbook.hole, @tool, sweep)
 } else {
   Target {}
 }
@@ -37,17 +35,18 @@ task clear_for_another_hole {
 }
 
 pub fn pick_up(next: Tool) {
-  cancel_drag()
+  drag.drop()
   @tool = next
 }
 
 pub fn open_tray(next: Int) {
+  drag.drop()
   look_away()
   @tray = next
 }
 
 pub fn show(span: Span) {
-  cancel_drag()
+  drag.drop()
   point_at(span.middle())
   @spotlight = span
   Window.scroll_into_view("tray")
@@ -58,22 +57,19 @@ pub fn point_at(at: Size) { (@tray, @pointer) = (tray_of(at), at) }
 
 pub fn enter_tray() { point_at(tray_span(@tray).from) }
 
-pub fn look_away() { (@pointer, @anchor) = (none, none) }
+pub fn look_away() { @pointer = none }
 
-pub fn begin_drag() { (@anchor, @spotlight) = (@pointer, none) }
-
-pub fn cancel_drag() { @anchor = none }
-
-pub fn finish_drag() {
-  if not @is_dragging { return }
-  at = @pointer else return
-  if @target == Target {} { toasts.show(why_nothing_at(at)) } else { use_tool() }
-  @anchor = none
-}
+pub fn drop_spotlight() { @spotlight = none }
 
 pub fn drop_question() { @question = none }
 
-fn use_tool() {
+pub fn use_tool() {
+  at = @pointer else return
+  if @target == Target {} {
+    toasts.show(why_nothing_at(at))
+    return
+  }
+
   match @tool {
     :block => @question = :depth(@target.blocks[0])
     :loss => place_loss(@target.losses[0])

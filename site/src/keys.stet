@@ -5,6 +5,7 @@ import ./logbook
 import ./rules/core { row_length }
 import ./rules/tools { Tool, stops }
 import ./toolbar { label_of }
+import ./tray/drag
 
 pub type Action = pick_up(Tool) | undo | redo | cancel
 
@@ -27,12 +28,13 @@ pub fn run(chosen: Action) {
     :pick_up(tool) => bench.pick_up(tool)
     :undo => logbook.undo()
     :redo => logbook.redo()
-    :cancel => bench.cancel_drag()
+    :cancel => drag.drop()
   }
 }
 
 // The arrows go from one thing that the tool can mark to the next. With Shift, they drag.
 pub fn press_on_tray(event: KeyEvent) {
+  drag.use_keys()
   if event.ctrl or event.meta or event.alt { return }
   match event.key {
     "ArrowLeft" => step(-1, event.shift)
@@ -40,8 +42,8 @@ pub fn press_on_tray(event: KeyEvent) {
     "ArrowUp" => step(-row_length, event.shift)
     "ArrowDown" => step(row_length, event.shift)
     "Enter" | " " => {
-      if not bench.is_dragging { bench.begin_drag() }
-      bench.finish_drag()
+      drag.begin_or_go_on()
+      drag.end()
     }
     else => return
   }
@@ -51,7 +53,7 @@ pub fn press_on_tray(event: KeyEvent) {
 
 fn step(distance: Int, drags: Bool) {
   from = bench.pointer else return bench.enter_tray()
-  if not drags { bench.cancel_drag() } else if not bench.is_dragging { bench.begin_drag() }
+  if drags { drag.begin_or_go_on() } else { drag.drop() }
   places = stops(logbook.hole.core, bench.tool)
   to: Int = match distance {
     1 if not drags => places.first_where(it => it > from) else from

@@ -1,6 +1,5 @@
-// Presses that land on the tray, but may not have been meant for it.
+// Presses that land on the tray, but may not have been meant for it. None of them begins a drag.
 import browser
-import ../bench
 
 // How long the tray waits once the page has moved under her hand, in milliseconds.
 const settling_time = 500.0
@@ -20,10 +19,6 @@ task listen {
   }
 
   window.on_pointerup(event => note_click(event), capture: true)
-
-  // A second finger anywhere means a pinch or a palm. This comes after that finger's own
-  // pointerdown, so it drops the drag whichever of them began it.
-  window.on_touchstart(event => if event.touches.size > 1 { bench.cancel_drag() }, passive: true)
 }
 
 fn note_click(event: browser.PointerEvent) {
