@@ -5,7 +5,7 @@ import ./bench
 import ./logbook
 import ./rules/core { describe_position }
 import ./rules/lengths { Span }
-import ./rules/progress { mistakes_in }
+import ./rules/mistakes { mistakes_in }
 import ./rules/tools { Tool }
 
 // The next place to log, and a tool of the right kind. Which rock or cause it is stays her call.

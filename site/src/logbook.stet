@@ -7,6 +7,7 @@ import widgets/toasts
 import ./rules/answers { logged_up_to }
 import ./rules/depth_log { log_of }
 import ./rules/design { design_of }
+import ./rules/drafts
 import ./rules/drilling { TrayCount, drill }
 import ./rules/hole { Hole }
 import ./rules/progress
@@ -55,9 +56,9 @@ pub live ground = @boreholes[@open_id].ground
 pub live hole = @boreholes[@open_id].hole
 pub live log = log_of(@hole)
 pub live chores = progress.chores_of(@hole)
-pub live caution = progress.caution(@hole)
+pub live caution = drafts.caution(@hole)
 pub live design = design_of(@hole, @log)
-pub live design_cautions = progress.design_cautions(@hole)
+pub live design_cautions = drafts.design_cautions(@hole)
 pub live can_undo = @history.can_undo()
 pub live can_redo = @history.can_redo()
 

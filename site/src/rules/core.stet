@@ -124,3 +124,9 @@ pub fn stretches(rocks: [Rock?], span: Span) -> List<(Span, Rock)> {
 
   found
 }
+
+// The stretches of one rock whose positions pass a test.
+pub fn Core.stretches_where(self, is_wanted: fn(Size) -> Bool) -> List<(Span, Rock)> {
+  wanted = List.filled_by(@rocks.size, at => if is_wanted(at) { @rocks[at] } else { none })
+  stretches(wanted, Span { from: 0, to: wanted.size })
+}
