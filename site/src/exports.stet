@@ -5,6 +5,7 @@ import icons { Icon }
 import widgets/menus { Menu, MenuItem }
 import ./logbook
 import ./rules/depth_log { DepthLog }
+import ./rules/drafts { Warning }
 import ./rules/lengths { meters }
 import ./rules/well { Well }
 
@@ -39,9 +40,9 @@ fn rows_of(log: DepthLog, sheet: Sheet) -> List<List<Text>> {
   }
 }
 
-// A sheet has no room for the caution that a picture carries, so the file's name has it.
-fn download(text: Str, ending: Str, is_draft: Bool) {
-  draft = if is_draft { " draft" } else { "" }
+// A sheet has no room for the warnings that a picture carries, so the file's name says "draft".
+fn download(text: Str, ending: Str, warnings: [Warning]) {
+  draft = if warnings.is_empty() { "" } else { " draft" }
   Files.download(File([text], "{logbook.name}{draft} {ending}"))
 }
 
@@ -58,21 +59,19 @@ fn svg_of(id: Literal) -> Text {
 
 fn download_sheet(sheet: Sheet) {
   text = csv_of(sheet.headings, rows_of(logbook.log, sheet))
-  download(text, "{sheet.name}.csv", logbook.caution is not none)
+  download(text, "{sheet.name}.csv", logbook.log_warnings)
 }
 
-fn download_chart() {
-  download(svg_of("chart"), "log.svg", logbook.caution is not none)
-}
+fn download_chart() { download(svg_of("chart"), "log.svg", logbook.log_warnings) }
 
 fn download_well_sheet(well: Well) {
   rows: List<List<Text>> =
     well.listing().map(((label, it)) => [meters(it.from), meters(it.to), label])
-  download(csv_of("from_m,to_m,part", rows), "well.csv", not logbook.design_cautions.is_empty())
+  download(csv_of("from_m,to_m,part", rows), "well.csv", logbook.design_warnings)
 }
 
 fn download_well_picture() {
-  download(svg_of("well"), "well.svg", not logbook.design_cautions.is_empty())
+  download(svg_of("well"), "well.svg", logbook.design_warnings)
 }
 
 pub view ExportMenu() {

@@ -11,7 +11,9 @@ import ./well/section { WellSection }
 
 pub view Findings() {
   <div class="findings">
-    if logbook.caution is some(words) { <p class="caution alert warning">{words}</p> }
+    for i, warning in logbook.log_warnings key i {
+      <p class="caution alert warning">{warning.sentence()}</p>
+    }
     <section>
       <h2>"Where water might enter"</h2>
       if logbook.log.zones.is_empty() {

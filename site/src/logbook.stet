@@ -56,9 +56,9 @@ pub live ground = @boreholes[@open_id].ground
 pub live hole = @boreholes[@open_id].hole
 pub live log = log_of(@hole)
 pub live chores = progress.chores_of(@hole)
-pub live caution = drafts.caution(@hole)
+pub live log_warnings = drafts.log_warnings(@hole)
 pub live design = design_of(@hole, @log)
-pub live design_cautions = drafts.design_cautions(@hole)
+pub live design_warnings = drafts.design_warnings(@hole)
 pub live can_undo = @history.can_undo()
 pub live can_redo = @history.can_redo()
 

@@ -2,6 +2,7 @@
 // same away from the page.
 import ../inks
 import ../rules/depth_log { DepthLog }
+import ../rules/drafts { Warning }
 import ../rules/lengths { meters }
 import ../rules/quality { grade_of, percent }
 import ../rules/rocks { Ground }
@@ -14,7 +15,7 @@ const rqd_x = 94
 const column_x = 152
 const zones_x = 322
 
-pub view Chart(name: Str, ground: Ground, log: DepthLog, caution: Text?) {
+pub view Chart(name: Str, ground: Ground, log: DepthLog, warnings: [Warning]) {
   <svg
     id="chart"
     viewBox="0 0 {width} {height}"
@@ -27,8 +28,10 @@ pub view Chart(name: Str, ground: Ground, log: DepthLog, caution: Text?) {
     <Symbols rocks={ground.rocks}/>
     <rect class="paper" width={width} height={height} fill="white"/>
     <text x="14" y="24" font-size="16" font-weight="700">{name}</text>
-    if caution is some(words) {
-      <text class="caution" x="14" y="55" font-size={caution_size(words)} fill="#cf5a00">
+    // A log is proved to have no more than one warning.
+    if warnings.first() is some(warning) {
+      words = warning.sentence()
+      <text class="caution" x="14" y="55" font-size={warning_size(words)} fill="#cf5a00">
         {words}
       </text>
     }
@@ -37,7 +40,7 @@ pub view Chart(name: Str, ground: Ground, log: DepthLog, caution: Text?) {
 }
 
 // The picture takes whatever font its reader has. In a wide one, 78 letters fill a line at size 10.
-fn caution_size(words: Str) -> F64 { 10.0 * 78.0 / F64(max(78, words.size)) }
+fn warning_size(words: Str) -> F64 { 10.0 * 78.0 / F64(max(78, words.size)) }
 
 view Blank() {
   <rect

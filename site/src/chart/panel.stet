@@ -7,7 +7,12 @@ import ./scale { Scale, height, width }
 
 pub view LogPanel() {
   <aside class="log" aria-label="Depth log">
-    <Chart name={logbook.name} ground={logbook.ground} log={logbook.log} caution={logbook.caution}/>
+    <Chart
+      name={logbook.name}
+      ground={logbook.ground}
+      log={logbook.log}
+      warnings={logbook.log_warnings}
+    />
     if not logbook.log.runs.is_empty() {
       <Links scale={Scale { depths: logbook.log.column.depths() }}/>
     }

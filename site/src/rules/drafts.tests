@@ -37,7 +37,7 @@ test "whatever was left out or misread, a log with no warning has the true runs 
   core = drill(ground, 2, seed)
   hole = logged_with(core, lapses)
   (log, truth) = (log_of(hole), log_of(logged_with(core, [])))
-  if caution(hole) is not none { return }
+  if not log_warnings(hole).is_empty() { return }
   expect log.column.runs.all(run => truth.column.runs.has(run))
   expect log.fractures == truth.fractures.filter(it => log.column.depths().has(it.depth))
 }
@@ -51,7 +51,7 @@ test "the warning counts what a walk along the trays finds, from the first marke
   hole = logged_with(core, lapses)
   marked = hole.blocks.keys().sorted()
   if marked.size < 2 {
-    expect caution(hole) is none
+    expect log_warnings(hole).is_empty()
     return
   }
 
@@ -74,17 +74,18 @@ test "the warning counts what a walk along the trays finds, from the first marke
     if counts[i] > 1 { parts.push("{counts[i]} {kind}s") }
   }
 
-  expect caution(hole) == if parts.is_empty() { none } else { some("Draft: {parts.join(", ")}.") }
+  expected: List<Text> = if parts.is_empty() { [] } else { ["Draft: {parts.join(", ")}."] }
+  expect log_warnings(hole).map(it => it.sentence()) == expected
 }
 
 test "unnamed rock makes no draft, and nor does a misread block that's the only one marked" {
   var hole = logged_hole()
   hole.name_rock(Span { from: 0, to: 278 }, none)
-  expect caution(hole) is none
+  expect log_warnings(hole).is_empty()
 
   hole = Hole(small_core())
   hole.mark_block(Block { at: 162, depth: 118 })
-  expect caution(hole) is none
+  expect log_warnings(hole).is_empty()
 
   // It's still to do, in its place among the unmarked ones.
   expect chores_of(hole).blocks.map(it => it.from) == [0, 162, 271]

@@ -1,6 +1,7 @@
 // The well, with its labels. Like the log's chart, it's styled by attributes. It's narrow enough to
 // read on a phone, and grows taller until every label has room.
 import ../chart/scale { spread }
+import ../rules/drafts { Warning }
 import ../rules/lengths { meters }
 import ../rules/well { Well }
 import ../rules/zones { Zone }
@@ -58,19 +59,17 @@ fn inner_callouts(ruler: Ruler, well: Well) -> List<Callout> {
   callouts
 }
 
-// A warning that has more than two counts is too long for one line.
-fn lines_of(warning: Str) -> List<Text> {
-  counts = warning.split_text(", ").list()
-  if counts.size <= 2 { return [warning] }
-  ["{counts[..2].join(", ")},", counts[2..].join(", ")]
+// More than two reasons are too long for one line.
+fn lines_of(warning: Warning) -> List<Text> {
+  warning.phrases().chunks(2).map(line => line.join(" "))
 }
 
-pub view Picture(name: Str, well: Well, water_level: Int, zones: [Zone], cautions: [Text]) {
+pub view Picture(name: Str, well: Well, water_level: Int, zones: [Zone], warnings: [Warning]) {
   live ruler = ruler_for(well, water_level, zones)
   live outer = outer_callouts(@ruler, well, water_level, zones)
   live inner = inner_callouts(@ruler, well)
-  live warnings = cautions.flat_map(words => lines_of(words))
-  live ground = 66 + 16 * @warnings.size
+  live warning_lines = warnings.flat_map(lines_of)
+  live ground = 66 + 16 * @warning_lines.size
   live bottom = max(
     @ruler.y(well.fill[well.fill.size - 1].depths.to) + 12.0,
     F64(max(@outer.size * two_lines, @inner.size * meter_height)),
@@ -89,7 +88,7 @@ pub view Picture(name: Str, well: Well, water_level: Int, zones: [Zone], caution
     <rect class="paper" width={width} height={@height} fill="white"/>
     <text x="14" y="24" font-size="15" font-weight="700">{name}</text>
     <text x="14" y="41" opacity="0.75">"Well design · {well.pipe_length() / 100} m of pipe"</text>
-    for i, line in @warnings key i {
+    for i, line in @warning_lines key i {
       <text class="warning-line" x="14" y={58 + 16 * i} fill="#cf5a00">{line}</text>
     }
     <g transform="translate({shaft_x} {@ground})">

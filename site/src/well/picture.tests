@@ -71,8 +71,13 @@ test "a well of 300 m with scores of parts has every label, readable on a phone 
 }
 
 test "a long warning takes two lines" {
-  expect lines_of("Draft: 1 misread block, 1 skipped block.").size == 1
-  expect lines_of("Draft: 1 misread block, 2 skipped blocks, 1 unplaced gap, 3 unjudged breaks.")
+  expect lines_of(Warning { reasons: ["1 misread block", "1 skipped block"] })
+    == ["Draft: 1 misread block, 1 skipped block."]
+  long = Warning {
+    reasons: ["1 misread block", "2 skipped blocks", "1 unplaced gap", "3 unjudged breaks"],
+  }
+
+  expect lines_of(long)
     == ["Draft: 1 misread block, 2 skipped blocks,", "1 unplaced gap, 3 unjudged breaks."]
 }
 

@@ -22,7 +22,7 @@ pub view WellSection() {
           well={well}
           water_level={design.water_level}
           zones={logbook.log.zones}
-          cautions={logbook.design_cautions}
+          warnings={logbook.design_warnings}
         />
         <Parts well={well}/>
       </div>
@@ -49,7 +49,9 @@ view Missing() {
 }
 
 view Notes(design: Design) {
-  for words in logbook.design_cautions { <p class="alert warning">{words}</p> }
+  for i, warning in logbook.design_warnings key i {
+    <p class="alert warning">{warning.sentence()}</p>
+  }
   if design.well is some(well) {
     if logbook.hole.pump_depth is some(wish) and wish != well.pump {
       room = pump_room(design.water_level, design.screening.screens[0])
