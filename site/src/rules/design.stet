@@ -4,8 +4,8 @@ import ./hole { Hole, are_alike_but_for_pump_depth }
 import ./lengths { Depth }
 import ./screens { Meter, Screening, is_screening_of, is_top_down, meter_span, screening_of, wants }
 import ./well {
-  Well, casing_in, is_well_for, pump_for, pump_is_above_the_screens, screen_in, stacked_parts_tile,
-  well_for,
+  Well, casing_in, is_well_for, plain_casing_reaches_the_first_screen, pump_for, screen_in,
+  stacked_parts_tile, well_for,
 }
 import ./zones { Zone }
 
@@ -39,7 +39,7 @@ proof fn wanted_screens_are_sound(log: DepthLog, screens: [Meter], log_bottom: I
 }
 
 // Every depth of the pipe has exactly one part and one fill.
-spec fn is_whole(well: Well) -> Bool {
+spec fn has_no_gap_or_overlap(well: Well) -> Bool {
   well.pipe.size > 0 and every depth in 0..well.pipe[well.pipe.size - 1].depths.to {
     well.pipe.count(it => it.depths.has(depth)) == 1
       and well.fill.count(it => it.depths.has(depth)) == 1
@@ -57,7 +57,7 @@ pub fn design_of(hole: Hole, log: DepthLog) -> Design? {
     hole.water_level == design.water_level
       and is_screening_of(log, design.water_level, hole.screen_on_hand, design.screening)
       and match design.well {
-        some(well) => is_well_for(screens, log.column.top + log.column.slices.size, well)
+        some(well) => is_well_for(screens, log.column.depths().to, well)
         none => screens.is_empty()
       }
   }
@@ -76,7 +76,7 @@ pub fn design_of(hole: Hole, log: DepthLog) -> Design? {
   }
 
   claim if result?.well is some(well) { are_screens_sound(log, well) }
-  claim if result?.well is some(well) { is_whole(well) }
+  claim if result?.well is some(well) { has_no_gap_or_overlap(well) }
 
   // What's ordered is whole meters that add up to the pipe, with no more screen than is on hand.
   claim if result?.well is some(well) {
@@ -92,15 +92,11 @@ pub fn design_of(hole: Hole, log: DepthLog) -> Design? {
   screening = screening_of(log, water_level, hole.screen_on_hand)
   if screening.screens.is_empty() { return Design { water_level, screening, well: none } }
   pump = pump_for(water_level, screening.screens[0], hole.pump_depth)
-  well = well_for(screening.screens, log.column.depths().to, pump)
+  log_bottom = log.column.depths().to
+  well = well_for(screening.screens, log_bottom, pump)
   proof stacked_parts_tile(well.pipe, well.pipe[well.pipe.size - 1].depths.to)
-  proof pump_is_above_the_screens(screening.screens, log.column.top + log.column.slices.size, well)
-  proof wanted_screens_are_sound(
-    log,
-    screening.screens,
-    log.column.top + log.column.slices.size,
-    well,
-  )
+  proof plain_casing_reaches_the_first_screen(screening.screens, log_bottom, well)
+  proof wanted_screens_are_sound(log, screening.screens, log_bottom, well)
   Design { water_level, screening, well }
 }
 

@@ -10,7 +10,7 @@ pub proof fn stacked_parts_tile(parts: [Part], bottom: Int) {
   if last > 0 { stacked_parts_tile(parts[..last], parts[last].depths.from) }
 }
 
-pub proof fn pump_is_above_the_screens(screens: [Meter], log_bottom: Int, well: Well) {
+pub proof fn plain_casing_reaches_the_first_screen(screens: [Meter], log_bottom: Int, well: Well) {
   require is_top_down(screens) and is_well_for(screens, log_bottom, well) and screens[0] >= 10
   claim well.pipe[0].material == :plain and well.pipe[0].depths.to == 100 * screens[0]
   claim every it in well.pipe { it.material != :screen or 100 * screens[0] <= it.depths.from }
