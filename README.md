@@ -190,6 +190,7 @@ These are proved of `design_of` in site/src/rules/design.stet, which never panic
 
 - There's a design exactly when there's a log and a water level. Its screens, pipe and fill follow the well's first five rules, and it counts the meters that were left out for each reason.
 - The pump is always at a safe depth, which is the pump depth whenever that's safe, and otherwise 1 m above the first screen. That allows nothing for the pump's length.
+- A well's design reports a pump depth exactly when that isn't safe, along with just the depths that are. It says to drill on exactly when the pipe ends below the log, and as far as the pipe's end.
 - The pump depth never changes the log, the screens, the pipe, the fill or the order.
 - Every screen is on a wanted meter, at least 10 m deep, with gravel around it, and no more is used than is on hand.
 - Every depth of the pipe has exactly one part and one fill, and the order adds up to its length.
@@ -199,7 +200,7 @@ The rest of the well is only tested:
 
 - reading what's typed in the three fields
 - the order's wording, the list, the drawing and the Well sheet, including that they give the pump the same depth, and that no break in the drawing hides it
-- the warning about a pump depth, when to drill on, and how many of a zone's fractures are screened.
+- that the page shows and words the pump's warning and "Drill on" as the design has them, and how many of a zone's fractures are screened.
 
 ### The page
 

@@ -4,13 +4,23 @@ import ./hole { Hole, are_alike_but_for_pump_depth }
 import ./lengths { Depth }
 import ./screens { Meter, Screening, is_screening_of, is_top_down, meter_span, screening_of, wants }
 import ./well {
-  Well, casing_in, is_well_for, plain_casing_reaches_the_first_screen, pump_for, screen_in,
-  stacked_parts_tile, well_for,
+  Well, casing_in, is_well_for, plain_casing_reaches_the_first_screen, pump_for, pump_room,
+  screen_in, stacked_parts_tile, well_for,
 }
 import ./zones { Zone }
 
-// There's no well if no meter is screened.
-pub data Design { water_level: Depth, screening: Screening, well: Well? }
+// A pump depth that wasn't used, and the first and last of the depths that would be.
+pub data UnsafePump { asked: Depth, shallowest: Int, deepest: Int }
+
+pub data Design {
+  water_level: Depth,
+  screening: Screening,
+  // There's no well if no meter is screened.
+  well: Well? = none,
+  unsafe_pump: UnsafePump? = none,
+  // The depth that the hole has to reach, if the pipe ends below the log.
+  drill_on_to: Int? = none,
+}
 
 // A pump at this depth is in plain casing, at least 2 m under water, and above every screen.
 spec fn is_pump_safe(well: Well, water_level: Int, pump: Int) -> Bool {
@@ -70,6 +80,24 @@ pub fn design_of(hole: Hole, log: DepthLog) -> Design? {
     }
   }
 
+  // She's told just when her pump depth isn't safe, and is offered just the depths that are.
+  claim if result is some(design) and design.well is some(well) {
+    match design.unsafe_pump {
+      some(it) => hole.pump_depth == it.asked
+        and not is_pump_safe(well, design.water_level, it.asked)
+        and every depth: Int {
+          is_pump_safe(well, design.water_level, depth) == (it.shallowest <= depth <= it.deepest)
+        }
+      none => hole.pump_depth is none or hole.pump_depth == well.pump
+    }
+  }
+
+  // She's told to drill on just when the pipe ends below the log, and then as far as its end.
+  claim if result is some(design) and design.well is some(well) {
+    end = well.pipe[well.pipe.size - 1].depths.to
+    design.drill_on_to == if end > log.column.depths().to { some(end) } else { none }
+  }
+
   // Whatever those rules say, no well does any of these harms.
   claim if result?.well is some(well) {
     hole.water_level is some(level) and is_pump_safe(well, level, well.pump)
@@ -90,14 +118,26 @@ pub fn design_of(hole: Hole, log: DepthLog) -> Design? {
   water_level = try hole.water_level
   if log.runs.is_empty() { return none }
   screening = screening_of(log, water_level, hole.screen_on_hand)
-  if screening.screens.is_empty() { return Design { water_level, screening, well: none } }
+  if screening.screens.is_empty() { return Design { water_level, screening } }
   pump = pump_for(water_level, screening.screens[0], hole.pump_depth)
   log_bottom = log.column.depths().to
   well = well_for(screening.screens, log_bottom, pump)
   proof stacked_parts_tile(well.pipe, well.pipe[well.pipe.size - 1].depths.to)
   proof plain_casing_reaches_the_first_screen(screening.screens, log_bottom, well)
   proof wanted_screens_are_sound(log, screening.screens, log_bottom, well)
-  Design { water_level, screening, well }
+  Design {
+    water_level,
+    screening,
+    unsafe_pump: unsafe_pump_for(water_level, screening.screens[0], hole.pump_depth),
+    drill_on_to: if well.pipe_length() > log_bottom { well.pipe_length() } else { none },
+    well,
+  }
+}
+
+fn unsafe_pump_for(water_level: Depth, first_screen: Meter, pump_depth: Depth?) -> UnsafePump? {
+  (asked, room) = (try pump_depth, pump_room(water_level, first_screen))
+  if room.has(asked) { return none }
+  UnsafePump { asked, shallowest: room.from, deepest: room.to - 1 }
 }
 
 // Two holes that differ only in their pump depths have the same log.

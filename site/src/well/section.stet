@@ -3,7 +3,7 @@ import ../logbook
 import ../rules/design { Design }
 import ../rules/lengths { meters }
 import ../rules/screens { Screening }
-import ../rules/well { Well, pump_cover, pump_room }
+import ../rules/well { Well, pump_cover }
 import ./entries { Entries }
 import ./picture { Picture }
 
@@ -53,21 +53,18 @@ view Notes(design: Design) {
     <p class="alert warning">{warning.sentence()}</p>
   }
   if design.well is some(well) {
-    if logbook.hole.pump_depth is some(wish) and wish != well.pump {
-      room = pump_room(design.water_level, design.screening.screens[0])
+    if design.unsafe_pump is some(unsafe) {
       <p class="alert warning">
-        "The pump can't go at {meters(wish)} m, so it's at {meters(well.pump)} m. To be "
+        "The pump can't go at {meters(unsafe.asked)} m, so it's at {meters(well.pump)} m. To be "
         "{pump_cover / 100} m under water and above every screen, it needs a depth from "
-        "{meters(room.from)} to {meters(room.to - 1)} m."
+        "{meters(unsafe.shallowest)} to {meters(unsafe.deepest)} m."
       </p>
     }
     order = well.order()
     <p class="verdict">
       "Order {order.screen / 100} m of screen and {order.plain / 100} m of plain casing."
     </p>
-    if well.pipe_length() > logbook.log.column.depths().to {
-      <p>"Drill on to {meters(well.pipe_length())} m."</p>
-    }
+    if design.drill_on_to is some(depth) { <p>"Drill on to {meters(depth)} m."</p> }
   } else {
     <p class="verdict">"No well: there's nowhere to put a screen."</p>
   }
