@@ -66,7 +66,7 @@ fn download_chart() { download(svg_of("chart"), "log.svg", logbook.log_warnings)
 
 fn download_well_sheet(well: Well) {
   rows: List<List<Text>> =
-    well.listing().map(((label, it)) => [meters(it.from), meters(it.to), label])
+    well.items().map(it => [meters(it.depths().from), meters(it.depths().to), it.label()])
   download(csv_of("from_m,to_m,part", rows), "well.csv", logbook.design_warnings)
 }
 

@@ -162,9 +162,26 @@ pub fn Well.order(self) -> Order {
   }
 }
 
-// What's listed on the page and in the sheet: the pipe, then the fill, and then the pump.
-pub fn Well.listing(self) -> List<(Str, Span)> {
-  var rows = (@pipe + @fill).map(it => (it.material.label, it.depths))
-  rows.push(("Pump", Span { from: @pump, to: @pump }))
-  rows
+// A line of the list on the page, or a row of the Well sheet.
+pub type Item = part(Part) | pump(Int)
+
+pub fn Item.label(self) -> Str {
+  match self {
+    :part(it) => it.material.label
+    :pump(_) => "Pump"
+  }
 }
+
+pub fn Item.depths(self) -> Span {
+  match self {
+    :part(it) => it.depths
+    :pump(depth) => Span { from: depth, to: depth }
+  }
+}
+
+// The items come in three groups: the pipe, then the fill, and then the pump.
+pub fn Well.listing(self) -> List<List<Item>> {
+  [@pipe.map(it => Item.part(it)), @fill.map(it => Item.part(it)), [Item.pump(@pump)]]
+}
+
+pub fn Well.items(self) -> List<Item> { @listing().flat_map(group => group) }

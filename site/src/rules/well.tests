@@ -1,5 +1,5 @@
 fn listed(well: Well) -> Text {
-  well.listing().map(((label, depths)) => "{label} {depths.from}-{depths.to}").join(", ")
+  well.items().map(it => "{it.label()} {it.depths().from}-{it.depths().to}").join(", ")
 }
 
 test "neighboring screens are joined, and the gravel goes to the bottom of the log" {

@@ -15,10 +15,10 @@ const two_lines = 32
 // A label, which points to a place that's `reach` from the middle of the pipe, and `y` down.
 data Callout { name: Text, depths: Text, reach: Int, y: F64 }
 
-// The listing has the pump, so that ends a stretch, and is never under the break across one.
+// The pump is among the items, so it ends a stretch, and is never under the break across one.
 fn ruler_for(well: Well, water_level: Int, zones: [Zone]) -> Ruler {
   var cuts: List<Int> = [water_level]
-  for (_, depths) in well.listing() { cuts.push(depths.to) }
+  for item in well.items() { cuts.push(item.depths().to) }
   for zone in zones { cuts.extend([zone.depths.from, zone.depths.to]) }
   Ruler(cuts)
 }

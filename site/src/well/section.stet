@@ -82,13 +82,18 @@ fn left_out(screening: Screening) -> Text? {
 
 view Parts(well: Well) {
   <ol class="parts" aria-label="Parts of the well">
-    for i, (label, depths) in well.listing() key i {
-      <li class.first={i == well.pipe.size or i == well.pipe.size + well.fill.size}>
-        "{label} "
-        <span class="number">
-          if depths.length() == 0 { "{meters(depths.from)} m" } else { {depths.in_meters()} }
-        </span>
-      </li>
+    for number, group in well.listing() key number {
+      for i, item in group key i {
+        <li class.first={number > 0 and i == 0}>
+          "{item.label()} "
+          <span class="number">
+            match item {
+              :part(it) => "{it.depths.in_meters()}"
+              :pump(depth) => "{meters(depth)} m"
+            }
+          </span>
+        </li>
+      }
     }
   </ol>
 }

@@ -49,6 +49,7 @@ test "a finished log has no warning, until its last block or its first is erased
   tab = open_finished("20")
   expect notes(tab) == [full_order] and parts(tab) == full_well
   expect cards(tab) == ["9 of 9 screened", "6 of 6 screened", "6 of 6 screened"]
+  expect tab.texts(css(".parts .first")) == ["Cement 0.00–6.00 m", "Pump 30.00 m"]
 
   tab.click("Tray 3")
   mark(tab, "Erase", 1470)
