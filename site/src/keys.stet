@@ -15,6 +15,12 @@ pub live commands = tool_commands() + [
   Command { id: Action.cancel, label: "Cancel a drag", keys: "escape" },
 ]
 
+// What a key is bound to, for a field that has to hear it before the page does.
+pub fn action_of(event: KeyEvent) -> Action? {
+  pressed = try shortcuts.keys_of(event)
+  @commands.first_where(it => it.keys == pressed)?.id
+}
+
 fn tool_commands() -> List<Command<Action>> {
   var keyed: List<(Tool, Text)> = [(:block, "b")]
   for i, rock in logbook.ground.rocks { keyed.push((:rock(rock), "{i + 1}")) }

@@ -4,7 +4,7 @@ import ./bench
 import ./logbook
 import ./rules/core { Block }
 import ./rules/hole { Clash, Loss }
-import ./rules/lengths { Depth, max_depth, meters, read_meters }
+import ./rules/lengths { Depth, depth_advice, meters, read_meters }
 
 // Another tab can take away the run that a question is about.
 live asked_run = if bench.question is some(:length(at)) {
@@ -50,7 +50,7 @@ view DepthQuestion(at: Size) {
 
   fn save() {
     depth = read_meters(@typed) else {
-      @problem = "Give a depth from 0 to {max_depth / 100} m, to the centimeter, such as 12.50."
+      @problem = depth_advice
       return
     }
 

@@ -2,6 +2,7 @@
 import test_tabs { BrowserTab, css, open_tab }
 import ./hands { mark, tap }
 import ./rules/hole { Hole }
+import ./rules/lengths { max_depth }
 import ./rules/samples { small_core }
 
 with test_tabs

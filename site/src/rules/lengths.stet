@@ -39,6 +39,10 @@ pub fn read_meters(typed: Str) -> Depth? {
   Depth.of((try Meters.read(number)).units)
 }
 
+// What to tell someone whose depth `read_meters` refused.
+pub const depth_advice =
+  "Give a depth from 0 to {max_depth / 100} m, to the centimeter, such as 12.50."
+
 expect meters(1205) == "12.05" and meters(30) == "0.30"
 expect read_meters("12.5") == 1250 and read_meters(" 12,05 m") == 1205 and read_meters("7") == 700
 expect read_meters(".25") == 25 and read_meters("300") == max_depth
