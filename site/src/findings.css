@@ -3,6 +3,7 @@ h2 { margin: 0 0 0.5rem; font-size: 1rem }
 
 .zones { display: grid; grid-template-columns: repeat(auto-fill, minmax(15.5rem, 1fr)); gap: 0.5rem }
 
+/* These blues are `zone` and `zone_rank` in inks.stet, and are meant to match them. */
 .zone {
   display: grid;
   grid-template-columns: auto 1fr;

@@ -31,7 +31,7 @@ pub view Chart(name: Str, ground: Ground, log: DepthLog, warnings: [Warning]) {
     // A log is proved to have no more than one warning.
     if warnings.first() is some(warning) {
       words = warning.sentence()
-      <text class="caution" x="14" y="55" font-size={warning_size(words)} fill="#cf5a00">
+      <text class="caution" x="14" y="55" font-size={warning_size(words)} fill={inks.warning}>
         {words}
       </text>
     }
@@ -90,7 +90,12 @@ view Plot(log: DepthLog) {
   }
   for i, run in log.runs key i {
     <g class="recovery" transform="translate({recovery_x} 0)">
-      <PercentBar scale={@scale} depths={run.depths} percent={run.recovery()} color="#a39a8c"/>
+      <PercentBar
+        scale={@scale}
+        depths={run.depths}
+        percent={run.recovery()}
+        color={inks.recovery}
+      />
     </g>
     <g class="rqd" transform="translate({rqd_x} 0)">
       <PercentBar
@@ -117,7 +122,7 @@ view Key() {
     <text x="101" y="3">"Stained fracture"</text>
     <path d="M192 -5l20 10m0 -10l-20 10" stroke={inks.lost}/>
     <text x="217" y="3">"Lost core"</text>
-    <rect x="276" y="-5" width="20" height="10" fill={inks.natural} opacity="0.3"/>
+    <rect x="276" y="-5" width="20" height="10" fill={inks.zone} opacity="0.3"/>
     <text x="301" y="3">"Broken zone"</text>
   </g>
 }

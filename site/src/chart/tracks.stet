@@ -88,7 +88,7 @@ pub view FractureLine(y: F64, length: Int, is_stained: Bool) {
     x2={length}
     y1={y}
     y2={y}
-    stroke={if is_stained { "#cf5a00" } else { "#1178b8" }}
+    stroke={if is_stained { inks.stained_line } else { inks.natural_line }}
     stroke-width="1.4"
   />
 }
@@ -102,7 +102,7 @@ pub view ZoneBands(scale: Scale, zones: [Zone]) {
       y={scale.y(zone.depths.from)}
       width={column_width + 28}
       height={scale.thickness(zone.depths)}
-      fill={inks.natural}
+      fill={inks.zone}
       opacity={if rank == 0 { 0.38 } else { 0.2 }}
     />
   }
@@ -112,8 +112,8 @@ pub view ZoneLabels(scale: Scale, zones: [Zone]) {
   for label in scale.labels(zones.map(zone => zone.depths), 44) {
     zone = zones[label.index]
     <g class="zone-label" transform="translate(0 {label.y})">
-      <path d="M-12 {label.middle - label.y}L4 0" stroke={inks.natural}/>
-      <path d="M12 -17L21 -4A11 11 0 1 1 3 -4Z" fill="#1178b8"/>
+      <path d="M-12 {label.middle - label.y}L4 0" stroke={inks.zone}/>
+      <path d="M12 -17L21 -4A11 11 0 1 1 3 -4Z" fill={inks.zone_rank}/>
       <text x="12" y="6" text-anchor="middle" fill="white" font-weight="700" font-size="12">
         "{label.index + 1}"
       </text>

@@ -58,11 +58,11 @@ view LossTag(at: Size, length: Size, is_in_gap: Bool) {
 // Each cause has its own shape as well as its own color. The pin's middle is at the origin.
 pub view Pin(cause: Cause) {
   match cause {
-    :natural => <path class="pin" fill={inks.natural} d="M-9 -8H9L0 9Z"/>
-    :stained => <path class="pin" fill={inks.stained} d="M0 -10L5.8 -1.5A7 7 0 1 1 -5.8 -1.5Z"/>
+    :natural => <path class="pin" fill={inks.natural_pin} d="M-9 -8H9L0 9Z"/>
+    :stained => <path class="pin" fill={inks.stained_pin} d="M0 -10L5.8 -1.5A7 7 0 1 1 -5.8 -1.5Z"/>
     :drilling | :run_end => <path
       class="pin"
-      fill="#4a4744"
+      fill={inks.drill_pin}
       d="M-7 -7H7V7H-7ZM-3 -3L3 3M3 -3L-3 3"
     />
     :row_end => <path class="return" d="M0 -5V3H12M8 -1L12 3L8 7"/>

@@ -1,6 +1,7 @@
 // The well, with its labels. Like the log's chart, it's styled by attributes. It's narrow enough to
 // read on a phone, and grows taller until every label has room.
 import ../chart/scale { spread }
+import ../inks
 import ../rules/drafts { Warning }
 import ../rules/lengths { meters }
 import ../rules/well { Well }
@@ -89,7 +90,7 @@ pub view Picture(name: Str, well: Well, water_level: Int, zones: [Zone], warning
     <text x="14" y="24" font-size="15" font-weight="700">{name}</text>
     <text x="14" y="41" opacity="0.75">"Well design · {well.pipe_length() / 100} m of pipe"</text>
     for i, line in @warning_lines key i {
-      <text class="warning-line" x="14" y={58 + 16 * i} fill="#cf5a00">{line}</text>
+      <text class="warning-line" x="14" y={58 + 16 * i} fill={inks.warning}>{line}</text>
     }
     <g transform="translate({shaft_x} {@ground})">
       <Shaft ruler={@ruler} well={well} water_level={water_level} zones={zones}/>

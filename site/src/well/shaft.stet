@@ -11,15 +11,6 @@ pub const fill_reach = 24
 pub const rock_reach = 33
 
 // Each material has a pattern as well as a color, which tells it apart in black and white.
-table color_of(material: Material) -> Literal {
-  :plain or :screen => "#ffffff"
-  :sump             => "#8d949c"
-  :cement           => "#c9ccd1"
-  :backfill         => "#e9dcc3"
-  :clay             => "#a8683a"
-  :gravel           => "#f4d77f"
-}
-
 table marks_of(material: Material) -> Str {
   :screen   => "M0 2h8M0 2.6h8M0 6h8M0 6.6h8"
   :cement   => "M0 8L8 0"
@@ -34,7 +25,7 @@ pub view Shaft(ruler: Ruler, well: Well, water_level: Int, zones: [Zone]) {
   <defs>
     for material in Material.all {
       <pattern id="material-{Int(material)}" width="8" height="8" patternUnits="userSpaceOnUse">
-        <rect width="8" height="8" fill={color_of(material)}/>
+        <rect width="8" height="8" fill={inks.of_material(material)}/>
         <path d={marks_of(material)} fill="none" stroke="black" stroke-opacity="0.6"/>
       </pattern>
     }
@@ -46,7 +37,7 @@ pub view Shaft(ruler: Ruler, well: Well, water_level: Int, zones: [Zone]) {
       y={ruler.y(zone.depths.from)}
       width={2 * rock_reach}
       height={max(1.5, ruler.thickness(zone.depths))}
-      fill={inks.natural}
+      fill={inks.zone}
     />
   }
   for i, part in well.fill key i {
@@ -60,14 +51,18 @@ pub view Shaft(ruler: Ruler, well: Well, water_level: Int, zones: [Zone]) {
     y={ruler.y(water_level)}
     width={2 * pipe_reach}
     height={ruler.thickness(@under_water)}
-    fill={inks.natural}
+    fill={inks.water}
     opacity="0.25"
   />
-  <g transform="translate(0 {ruler.y(water_level)})" stroke="#1178b8" fill="#1178b8">
+  <g
+    transform="translate(0 {ruler.y(water_level)})"
+    stroke={inks.water_line}
+    fill={inks.water_line}
+  >
     <path class="water" d="M{-rock_reach} 0H{rock_reach}" stroke-width="1.6"/>
     <path d="M{-rock_reach} -7h8l-4 7Z"/>
   </g>
-  <path d="M0 0V{ruler.y(well.pump)}" stroke="#30363d" stroke-width="2"/>
+  <path d="M0 0V{ruler.y(well.pump)}" stroke={inks.pump} stroke-width="2"/>
   <rect
     class="pump"
     x="-5"
@@ -75,7 +70,7 @@ pub view Shaft(ruler: Ruler, well: Well, water_level: Int, zones: [Zone]) {
     width="10"
     height="16"
     rx="2"
-    fill="#30363d"
+    fill={inks.pump}
   />
   <path d="M{-rock_reach - 12} 0H{rock_reach + 12}" stroke="currentColor" stroke-width="2"/>
   for stretch in ruler.shortened() key stretch.from { <Shortening y={ruler.middle(stretch)}/> }
