@@ -217,8 +217,10 @@ A page test can't make the browser refuse a read, so test/refused_read.py does, 
     stet test --scripts # also runs test/, which needs Python 3
     stet release        # writes the site to site/dist
 
-In site/src, rules/ has all that's proved, with no vars or views. Read core, hole, runs and depth_log first, and then screens, well and design. The lemmas in rules/proofs can be skipped. logbook.stet has what's saved, bench.stet the tool in hand, tray/drag.stet the drag, and tray/strays.stet the presses that begin none. tray/ and chart/ draw the core and the log, and well/ has the design's section and its picture.
+In site/src, rules/ has all that's proved, with no vars or views. Read core, hole, runs and depth_log first, and then screens, well and design. progress has what's left to log, drafts the warnings, and mistakes what **Check my marks** finds. The lemmas in rules/proofs can be skipped.
 
-The page tests are filed by subject, and each file's first line says what belongs in it. Most are beside the code that they try, under its name. A subject that crosses several modules has a file of its own: draft.tests, saving.tests, undo.tests and well/pump.tests. Their shared helpers are in hands.tests, for what a person does, and eyes.tests, for what she reads. Tests have their own expected words and figures, and no spec function or slow model is shared with the code that it checks.
+Outside rules/, logbook.stet has what's saved, bench.stet the tool in hand, tray/drag.stet the drag, and tray/strays.stet the presses that begin none. tray/ and chart/ draw the core and the log, and well/ has the design's section, its entries and its picture. inks.stet has the colors that stand for things.
+
+The page tests are filed by subject, and each file's heading says what belongs in it. Most are beside the code that they try, under its name. A subject that crosses several modules has a file of its own: draft.tests, saving.tests, undo.tests, tray/strays.tests and well/pump.tests. Their shared helpers are in hands.tests, for what a person does, and eyes.tests, for what she reads. Tests have their own expected words and figures, and no spec function or slow model is shared with the code that it checks.
 
 The page uses Stet's look, data_table, undo, dialog, menus, tabs, toasts, tooltips, shortcuts and icons. Two parts that might fit were left out. extra/zoomable pans by dragging, and here a drag marks the core. extra/panes fills a fixed frame, while this page scrolls and sizes the log by the window's height. The well's parts are a plain list and not a data_table, since they have one order, and have to print whole however many there are.
