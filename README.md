@@ -217,7 +217,7 @@ A page test can't make the browser refuse a read, so test/refused_read.py does, 
     stet test --scripts # also runs test/, which needs Python 3
     stet release        # writes the site to site/dist
 
-In site/src, rules/ has all that's proved, with no vars or views. Read core, hole, runs and depth_log first, and then screens, well and design. progress has what's left to log, drafts the warnings, and mistakes what **Check my marks** finds. The lemmas in rules/proofs can be skipped.
+In site/src, rules/ has all that's proved, with no vars or views. Read core, hole, runs and depth_log first, and then screens, well and design. After those, progress has what's left to log, drafts the warnings, and mistakes what **Check my marks** finds. The lemmas in rules/proofs can be skipped.
 
 Outside rules/, logbook.stet has what's saved, bench.stet the tool in hand, tray/drag.stet the drag, and tray/strays.stet the presses that begin none. tray/ and chart/ draw the core and the log, and well/ has the design's section, its entries and its picture. inks.stet has the colors that stand for things.
 
